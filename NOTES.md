@@ -1,0 +1,14 @@
+# Notes
+
+## Open questions
+- **Which way does the order rotate?** The spec doesn't say. Here the first name goes to the bottom, and the rest move up: ABC, BCA, CAB.
+- **Which midnights are cutovers?** Here, the one that starts each open day. That includes the first open day, whose order is the base order, so that handlers can publish it. A closed day has no cutover, and no handler runs for it.
+- **What's in force when the polls aren't open?** Here, the base order before the first open day, and otherwise the order of the latest open day, even after the last one.
+
+## Rules that must always hold
+1. On the k-th open day, the ballot has the base order rotated by k − 1 positions.
+2. Every ballot has every candidate exactly once.
+3. A closed day never changes the order.
+4. Each open day has exactly one cutover, at its first local instant, whatever the clocks do. No shift is skipped, repeated or undone.
+5. Every handler runs for every cutover, in date order, and never early.
+6. A failed run is retried until it succeeds, before that handler runs for any later cutover.

@@ -1,0 +1,5 @@
+// Rotates the order of candidates on each open day of early voting.
+
+pub module
+
+must be proved
