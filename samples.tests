@@ -1,0 +1,5 @@
+// Shorthands that the other tests share.
+
+import time
+
+pub fn day(text: Str) -> time.Date { time.Date.parse(text) else panic("not a date: {text}") }
