@@ -12,3 +12,9 @@
 4. Each open day has exactly one cutover, at its first local instant, whatever the clocks do. No shift is skipped, repeated or undone.
 5. Every handler runs for every cutover, in date order, and never early.
 6. A failed run is retried until it succeeds, before that handler runs for any later cutover.
+
+## Other rules
+- A base order is refused if it's empty or has a name twice. Names are compared exactly, so two candidates who share one need labels that differ.
+- A calendar is refused if it has no open day, or has one outside the years 1 to 9998, where the time zone library's guarantees end.
+- An open day that the zone skips altogether, as Samoa skipped 2011-12-30, is refused. The office has to list it as closed.
+- Closures may be repeated or out of order, and those outside the period are ignored.

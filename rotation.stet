@@ -3,3 +3,143 @@
 pub module
 
 must be proved
+
+import time { Date }
+import zone { Zone }
+import ./calendar
+import ./order { is_rotated, rotated }
+
+pub type Calendar = calendar.Calendar
+
+// The start of an open day. `open_day` counts the open days from 1, and `at` is the day's first
+// local instant, which is midnight unless the clocks skip it. If midnight comes twice, it's the
+// first.
+pub data Cutover { open_day: Int, date: Date, at: Moment, order: List<Text> }
+
+// One contest's schedule. All of it is worked out from dates at the start, so no answer depends on
+// how long a day lasts, or on when the program was running.
+pub type Rotation {
+  pub readonly base_order: List<Text>,
+  pub readonly calendar: Calendar,
+  pub readonly zone: Zone,
+  pub readonly cutovers: List<Cutover>,
+}
+  // Each open day has one cutover, and no other day has any.
+  claim @cutovers.map(cutover => cutover.date) == @calendar.open_days()
+
+  // The k-th has the base order rotated by k − 1, with nobody lost or repeated.
+  claim every index, cutover in @cutovers {
+    cutover.open_day == index + 1
+      and is_rotated(cutover.order, @base_order, index)
+      and is_permutation(cutover.order, @base_order)
+  }
+
+  claim every cutover in @cutovers { is_first_instant(cutover.at, cutover.date, @zone) }
+
+  // No two share an instant, so each order is in force for a while.
+  claim every later in 0..@cutovers.size {
+    every earlier in 0..later { @cutovers[earlier].at < @cutovers[later].at }
+  }
+
+pub type Problem =
+  | no_candidates
+  | repeated_candidate(Text)
+  | no_open_days
+  | year_out_of_range(Date)
+  | date_skipped_by_zone(Date)
+
+pub Problem is Shown {
+  fn text(self) -> Text {
+    match self {
+      :no_candidates => "the base order has no candidates"
+      :repeated_candidate(name) => "the base order has {name} more than once"
+      :no_open_days => "the calendar has no open days"
+      :year_out_of_range(date) => "{date} isn't in the years 1 to 9998"
+      :date_skipped_by_zone(date) => "the time zone skips all of {date}, so it has to be closed"
+    }
+  }
+}
+
+pub fn Rotation.new(
+  take base_order: List<Text>,
+  take calendar: Calendar,
+  take zone: Zone,
+) -> Rotation fails Problem {
+  claim if succeeds {
+    result.base_order == old base_order
+      and result.calendar == old calendar
+      and identical(result.zone, old zone)
+  }
+
+  claim succeeds == (is_valid_order(old base_order) and is_valid_calendar(old calendar, old zone))
+
+  if base_order.is_empty() { fail :no_candidates }
+
+  // A name that was listed twice would come first twice as often as the others.
+  if first_repeat(base_order) is some(name) { fail :repeated_candidate(name) }
+
+  dates = calendar.open_days()
+  if dates.is_empty() { fail :no_open_days }
+
+  var cutovers = List<Cutover>()
+  for index, date in dates {
+    at = first_instant(date, zone)
+    cutovers.push(Cutover { open_day: index + 1, date, at, order: rotated(base_order, index) })
+  }
+
+  Rotation { base_order, calendar, zone, cutovers }
+}
+
+fn first_repeat(names: [Text]) -> Text? {
+  claim (result is none) == has_no_repeats(names)
+
+  var seen = Set<Text>()
+  for index, name in names {
+    invariant every other: Text { seen.has(other) == names[..index].has(other) }
+    invariant has_no_repeats(names[..index])
+
+    if seen.has(name) { return name }
+    seen.add(name)
+  }
+
+  none
+}
+
+fn first_instant(date: Date, zone: Zone) -> Moment fails Problem {
+  claim succeeds == can_be_open(date, zone)
+  claim if succeeds { is_first_instant(result, date, zone) }
+
+  // Local times are clamped in the years 0 and 9999, so a day's start can't be trusted there.
+  if date.year is 0 | 9999 { fail :year_out_of_range(date) }
+
+  // A zone can skip a whole date, as Samoa did in 2011. Nobody would see that day's order, so its
+  // shift would be lost.
+  at = zone.start_of_day(date)
+  if zone.to_local(at).date != date { fail :date_skipped_by_zone(date) }
+  at
+}
+
+// The claims above are written in terms of these definitions.
+
+// Whether the zone's clocks show `date` at `at`, and only earlier dates before then.
+pub spec fn is_first_instant(at: Moment, date: Date, zone: Zone) -> Bool {
+  zone.to_local(at).date == date and every earlier: Moment {
+    if earlier < at { zone.to_local(earlier).date < date }
+  }
+}
+
+pub spec fn is_valid_order(names: [Text]) -> Bool { names.size > 0 and has_no_repeats(names) }
+
+pub spec fn has_no_repeats(names: [Text]) -> Bool {
+  every i in 0..names.size {
+    every j in 0..i { names[i] != names[j] }
+  }
+}
+
+pub spec fn is_valid_calendar(calendar: Calendar, zone: Zone) -> Bool {
+  calendar.open_days().size > 0 and every date in calendar.open_days() { can_be_open(date, zone) }
+}
+
+pub spec fn can_be_open(date: Date, zone: Zone) -> Bool {
+  1 <= date.year <= 9998 and zone.to_local(zone.start_of_day(date)).date == date
+}

@@ -1,5 +1,18 @@
 // Shorthands that the other tests share.
 
 import time
+import tzdata
+import zone { Zone }
+import ./rotation { Calendar, Rotation }
 
 pub fn day(text: Str) -> time.Date { time.Date.parse(text) else panic("not a date: {text}") }
+
+pub fn moment(text: Str) -> Moment { time.parse(text) else panic("not a time: {text}") }
+
+pub fn zone_named(name: Str) -> Zone { tzdata.load(name) else panic("not a zone: {name}") }
+
+// Rotates A, B and C.
+pub fn abc(zone_name: Str, first: Str, last: Str, closed: [Str] = []) -> Rotation {
+  calendar = Calendar { first: day(first), last: day(last), closed: closed.map(day) }
+  Rotation.new(["A", "B", "C"], calendar, zone_named(zone_name))
+}
