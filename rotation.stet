@@ -24,6 +24,8 @@ pub type Rotation {
   pub readonly zone: Zone,
   pub readonly cutovers: List<Cutover>,
 }
+  claim is_valid_order(@base_order)
+
   // Each open day has one cutover, and no other day has any.
   claim @cutovers.map(cutover => cutover.date) == @calendar.open_days()
 
@@ -88,6 +90,37 @@ pub fn Rotation.new(
   }
 
   Rotation { base_order, calendar, zone, cutovers }
+}
+
+// Returns the order in force: the latest open day's, or the base order before the first one.
+pub fn Rotation.order_at(self, moment: Moment) -> List<Text> {
+  claim is_rotated(result, @base_order, max(0, @cutovers.count(each => each.at <= moment) - 1))
+  claim is_permutation(result, @base_order)
+
+  if @latest_cutover(moment) is some(cutover) { cutover.order } else { @base_order }
+}
+
+// Returns the last cutover at or before `moment`, or none if voting hasn't begun by then.
+pub fn Rotation.latest_cutover(self, moment: Moment) -> Cutover? {
+  claim result == @cutovers.filter(cutover => cutover.at <= moment).last()
+
+  try @cutovers[..@count_until(moment)].last()
+}
+
+// Returns the cutovers that are still to come at `moment`, earliest first.
+pub fn Rotation.cutovers_after(self, moment: Moment) -> [Cutover] {
+  claim result == @cutovers.filter(cutover => cutover.at > moment)
+
+  @cutovers[@count_until(moment)..]
+}
+
+// This compares instants and not local dates, because a clock that falls back just after midnight
+// shows yesterday's date again, and that mustn't bring back yesterday's order.
+fn Rotation.count_until(self, moment: Moment) -> Size {
+  claim result == @cutovers.count(cutover => cutover.at <= moment)
+  claim every index, cutover in @cutovers { (index < result) == (cutover.at <= moment) }
+
+  @cutovers.partition_point(cutover => cutover.at <= moment)
 }
 
 fn first_repeat(names: [Text]) -> Text? {

@@ -67,3 +67,39 @@ test "a problem names what has to be changed" {
   expect "{Problem.date_skipped_by_zone(day("2011-12-30"))}"
     == "the time zone skips all of 2011-12-30, so it has to be closed"
 }
+
+fn order_in_chicago(at: Str) -> Text {
+  abc("America/Chicago", "2027-11-05", "2027-11-08", ["2027-11-07"]).order_at(moment(at)).join("")
+}
+
+test order_in_chicago {
+  "2027-01-01T12:00:00-06:00"        => "ABC"
+  "2027-11-05T00:00:00-05:00"        => "ABC"
+  "2027-11-05T23:59:59.999999-05:00" => "ABC"
+  "2027-11-06T00:00:00-05:00"        => "BCA"
+  "2027-11-07T01:30:00-05:00"        => "BCA"
+  "2027-11-07T01:30:00-06:00"        => "BCA"
+  "2027-11-07T23:59:59.999999-06:00" => "BCA"
+  "2027-11-08T00:00:00-06:00"        => "CAB"
+  "2028-01-01T12:00:00-06:00"        => "CAB"
+}
+
+test "a clock that falls back into yesterday doesn't undo the shift" {
+  rotation = abc("America/St_Johns", "2010-11-06", "2010-11-08")
+  yesterday_again = moment("2010-11-06T23:30:00-03:30")
+  expect rotation.zone.to_local(yesterday_again).date == day("2010-11-06")
+  expect rotation.order_at(moment("2010-11-06T23:30:00-02:30")) == ["A", "B", "C"]
+  expect rotation.order_at(moment("2010-11-07T00:00:00-02:30")) == ["B", "C", "A"]
+  expect rotation.order_at(yesterday_again) == ["B", "C", "A"]
+  expect describe(rotation.cutovers_after(yesterday_again)) == ["3 2010-11-08 CAB"]
+}
+
+test "a cutover stops being in the future at its own instant" {
+  rotation = abc("UTC", "2027-10-18", "2027-10-19")
+  midnight = moment("2027-10-18T00:00:00Z")
+  expect rotation.latest_cutover(midnight - 1us) is none
+  expect rotation.cutovers_after(midnight - 1us) == rotation.cutovers
+  expect rotation.latest_cutover(midnight)?.date == day("2027-10-18")
+  expect describe(rotation.cutovers_after(midnight)) == ["2 2027-10-19 BCA"]
+  expect rotation.cutovers_after(midnight + 24h).is_empty()
+}
