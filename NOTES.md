@@ -18,3 +18,6 @@
 - A calendar is refused if it has no open day, or has one outside the years 1 to 9998, where the time zone library's guarantees end.
 - An open day that the zone skips altogether, as Samoa skipped 2011-12-30, is refused. The office has to list it as closed.
 - Closures may be repeated or out of order, and those outside the period are ignored.
+- Retries never give up. The first comes after 1 s, and the delay doubles up to a minute. A panic counts as a failed run.
+- A handler that's failing or slow holds up only its own later runs.
+- A run that's cut short by a cancel or a deadline isn't reported, and doesn't count as done.

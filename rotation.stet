@@ -4,6 +4,8 @@ pub module
 
 must be proved
 
+part handlers
+
 import time { Date }
 import zone { Zone }
 import ./calendar

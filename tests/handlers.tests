@@ -1,0 +1,148 @@
+import clock { FakeClock }
+import rotation { Cutover, Handler, Rotation, Run, Stopped }
+import sim
+import tasks
+import ../samples { abc, day, moment }
+
+// The test's record of the handlers' calls and the reports.
+shared port Office = Logbook { call, note, calls, runs }
+
+data Call { handler: Text, order: Text, at: Moment }
+
+type Logbook { all_calls: List<Call> = [], all_runs: List<Run> = [] }
+
+// Returns how many times this handler has been called, counting this call.
+fn Logbook.call(edit self, handler: Str, cutover: Cutover, at: Moment) -> Int {
+  @all_calls.push(Call { handler, order: cutover.order.join(""), at })
+  @all_calls.count(call => call.handler == handler)
+}
+
+fn Logbook.note(edit self, run: Run) { @all_runs.push(run) }
+
+fn Logbook.calls(self, handler: Str) -> List<(Text, Moment)> {
+  @all_calls.filter(call => call.handler == handler).map(call => (call.order, call.at))
+}
+
+fn Logbook.runs(self) -> List<Run> { @all_runs }
+
+with Office = Logbook {}, Clock = FakeClock { ms: moment("2027-11-05T17:00:00Z").ms() }
+
+const saturday = moment("2027-11-06T00:00:00-05:00")
+const sunday = moment("2027-11-07T00:00:00-05:00")
+const tuesday = moment("2027-11-09T00:00:00-06:00")
+
+// The clocks fall back on Sunday, and Monday is closed.
+fn election() -> Rotation {
+  abc("America/Chicago", "2027-11-06", "2027-11-09", ["2027-11-08"])
+}
+
+data Down {}
+
+Down is Shown {
+  fn text(self) -> Text { "the site is down" }
+}
+
+// A handler whose first `failures` calls fail.
+fn flaky(name: Str, failures: Int = 0) -> Handler {
+  Handler.new(name, cutover => {
+    if Office.call(name, cutover, Clock.now()) <= failures { fail Down {} }
+  })
+}
+
+// A handler that ignores how its wait ends.
+fn slow(time: Duration) -> Handler {
+  Handler.new("slow", cutover => {
+    _ = Office.call("slow", cutover, Clock.now())
+    _ = tasks.sleep(time)
+  })
+}
+
+fn orders(handler: Str) -> List<Text> { Office.calls(handler).map(call => call.0) }
+
+fn reports() -> List<Text> {
+  Office.runs().map(run => "{run.handler} {run.cutover.date} #{run.attempt} {run.outcome}")
+}
+
+test "each handler runs at the midnight that starts each open day" {
+  election().run_handlers(() => [flaky("previews"), flaky("sites")], Office.note)
+  expect Office.calls(each("previews", "sites"))
+    == [("ABC", saturday), ("BCA", sunday), ("CAB", tuesday)]
+}
+
+test "a late start catches up in date order" {
+  Clock.ms = (sunday + 5h).ms()
+  election().run_handlers(() => [flaky("sites")], Office.note)
+  expect Office.calls("sites") == [("ABC", sunday + 5h), ("BCA", sunday + 5h), ("CAB", tuesday)]
+}
+
+test "a failed run is reported and retried, after a delay that doubles" {
+  election().run_handlers(() => [flaky("sites", 2)], Office.note)
+  expect Office.calls("sites")[..3]
+    == [("ABC", saturday), ("ABC", saturday + 1s), ("ABC", saturday + 3s)]
+  expect reports() == [
+    `sites 2027-11-06 #1 failed("the site is down")`,
+    `sites 2027-11-06 #2 failed("the site is down")`,
+    "sites 2027-11-06 #3 succeeded",
+    "sites 2027-11-07 #1 succeeded",
+    "sites 2027-11-09 #1 succeeded",
+  ]
+}
+
+test "a handler that fails past the next cutover holds up only itself" {
+  election().run_handlers(() => [flaky("sites", 1500), flaky("previews")], Office.note)
+  expect orders("sites") == List<Text>.filled(1501, "ABC") + ["BCA", "CAB"]
+  expect sunday < Office.calls("sites")[1500].1 < sunday + 1h
+  expect Office.calls("previews") == [("ABC", saturday), ("BCA", sunday), ("CAB", tuesday)]
+}
+
+test "a slow handler holds up only itself" {
+  election().run_handlers(() => [slow(30h), flaky("previews")], Office.note)
+  expect Office.calls("slow") == [("ABC", saturday), ("BCA", saturday + 30h), ("CAB", tuesday)]
+  expect Office.calls("previews") == [("ABC", saturday), ("BCA", sunday), ("CAB", tuesday)]
+}
+
+test "a panic is retried like a failure" {
+  sim.allow_panics(1)
+  election().run_handlers(
+    () => [
+      Handler.new("log", cutover => if Office.call("log", cutover, Clock.now()) == 1 {
+        panic("a bug")
+      }),
+    ],
+    Office.note,
+  )
+
+  expect orders("log") == ["ABC", "ABC", "BCA", "CAB"]
+  expect reports()[0] == "log 2027-11-06 #1 panicked"
+}
+
+test "a clock that's set back or forward neither repeats a run nor skips one" {
+  Clock.jump_after(saturday + 1m - Clock.now(), each(-2h, 100h))
+  election().run_handlers(() => [flaky("sites")], Office.note)
+  expect orders("sites") == ["ABC", "BCA", "CAB"]
+  expect Office.calls("sites")[1].1 >= sunday
+}
+
+test "a stop while waiting for midnight or for a retry is a failure" {
+  failures = each(0, 1000)
+  expect tasks.limit_waits(
+    13h,
+    () => election().run_handlers(() => [flaky("sites", failures)], Office.note),
+  ) fails Stopped {}
+
+  expect orders("sites").all(order => order == "ABC")
+}
+
+test "a run that's cut short isn't reported as a success" {
+  expect tasks.limit_waits(
+    13h,
+    () => election().run_handlers(() => [slow(2h)], Office.note),
+  ) fails Stopped {}
+
+  expect reports().is_empty()
+}
+
+test "a report that fails stops the handlers" {
+  expect election().run_handlers(() => [flaky("sites")], _ => fail Down {}) fails Down {}
+  expect orders("sites") == ["ABC"]
+}
