@@ -21,3 +21,5 @@
 - Retries never give up. The first comes after 1 s, and the delay doubles up to a minute. A panic counts as a failed run.
 - A handler that's failing or slow holds up only its own later runs.
 - A run that's cut short by a cancel or a deadline isn't reported, and doesn't count as done.
+- Handlers' names have to differ, since their progress is saved by name.
+- A handler skips every cutover up to its saved date. So a past day that's reopened in the calendar gets no run from a handler that's already beyond it.

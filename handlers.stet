@@ -32,28 +32,57 @@ pub Stopped is Shown {
   fn text(self) -> Text { "stopped before every handler had run for every cutover" }
 }
 
+// Two handlers have this name, so after a restart one would be credited with the other's runs.
+pub data RepeatedHandler { name: Text }
+
+pub RepeatedHandler is Shown {
+  fn text(self) -> Text { "more than one handler is named {@name}" }
+}
+
 // Runs each handler for every cutover, in date order, and returns once all of them have succeeded
 // for the last. Cutovers that have already passed are run at once.
 //
-// `report` is called after each run. If it fails, the handlers are canceled, and this fails in the
-// same way.
+// `report` is called after each run, and that handler waits for it. If it fails, the handlers are
+// canceled, and this fails in the same way.
+//
+// To carry on after a restart, have `report` save the date of each run that succeeded, and pass
+// each handler's latest in `done_through`, by its name.
 pub fn Rotation.run_handlers<E: Copy>(
   self,
   handlers: scope fn() -> List<Handler>,
   report: scope concurrent fn(Run) fails E,
-) fails E | Stopped uses Clock, Timer, tasks {
-  runs.keeping(() => run_all(handlers(), @cutovers, report))
+  done_through: Map<Text, Date> = Map(),
+) fails E | RepeatedHandler | Stopped uses Clock, Timer, tasks {
+  runs.keeping(() => run_all(self, handlers(), done_through, report))
 }
 
 // Each handler has a task of its own, so one that's failing or slow doesn't hold up the others.
-fn run_all<E: Copy>(handlers: [Handler], cutovers: [Cutover], report: concurrent fn(Run) fails E)
-    fails E | Stopped {
-  tasks.each_index(handlers.size, index => run_in_order(handlers, index, cutovers, report))
+fn run_all<E: Copy>(
+  rotation: Rotation,
+  handlers: [Handler],
+  done_through: Map<Text, Date>,
+  report: concurrent fn(Run) fails E,
+) fails E | RepeatedHandler | Stopped {
+  if first_repeat(handlers.map(handler => handler.name)) is some(name) {
+    fail RepeatedHandler { name }
+  }
+
+  tasks.each_index(handlers.size, index => {
+    run_in_order(rotation, handlers, index, done_through.get(handlers[index].name), report)
+  })
 }
 
-fn run_in_order<E>(handlers: [Handler], index: Int, cutovers: [Cutover], report: fn(Run) fails E)
-    fails E | Stopped {
-  for cutover in cutovers {
+fn run_in_order<E>(
+  rotation: Rotation,
+  handlers: [Handler],
+  index: Int,
+  done_through: Date?,
+  report: fn(Run) fails E,
+) fails E | Stopped {
+  for cutover in rotation.cutovers {
+    // Progress goes by date and not by count, so it stays right when a closure is added.
+    if done_through is some(date) and cutover.date <= date { continue }
+
     var attempt = 1
     loop {
       :woke = clock.sleep_until(cutover.at) else fail Stopped {}

@@ -1,7 +1,8 @@
 import clock { FakeClock }
-import rotation { Cutover, Handler, Rotation, Run, Stopped }
+import rotation { Cutover, Handler, RepeatedHandler, Rotation, Run, Stopped }
 import sim
 import tasks
+import time { Date }
 import ../samples { abc, day, moment }
 
 // The test's record of the handlers' calls and the reports.
@@ -145,4 +146,33 @@ test "a run that's cut short isn't reported as a success" {
 test "a report that fails stops the handlers" {
   expect election().run_handlers(() => [flaky("sites")], _ => fail Down {}) fails Down {}
   expect orders("sites") == ["ABC"]
+}
+
+test "after a restart, each handler carries on from its own saved date" {
+  Clock.ms = (sunday + 5h).ms()
+  saved: Map<Text, Date> =
+    Map.of_pairs([("previews", day("2027-11-07")), ("sites", day("2027-11-06"))])
+  election()
+    .run_handlers(() => [flaky("previews"), flaky("sites"), flaky("new")], Office.note, saved)
+  expect orders("previews") == ["CAB"]
+  expect orders("sites") == ["BCA", "CAB"]
+  expect orders("new") == ["ABC", "BCA", "CAB"]
+}
+
+test "if a day is closed after its cutover, its order goes to the next open day" {
+  Clock.ms = (sunday + 5h).ms()
+  snowed_in = abc("America/Chicago", "2027-11-06", "2027-11-09", ["2027-11-07", "2027-11-08"])
+  snowed_in.run_handlers(() => [flaky("sites")], Office.note, Map.of_pairs([
+    ("sites", day("2027-11-07")),
+  ]))
+  expect Office.calls("sites") == [("BCA", tuesday)]
+}
+
+test "two handlers can't share a name" {
+  expect election().run_handlers(
+    () => [flaky("log"), flaky("sites"), flaky("log")],
+    Office.note,
+  ) fails RepeatedHandler { name: "log" }
+
+  expect reports().is_empty()
 }
