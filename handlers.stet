@@ -7,6 +7,9 @@ import clock
 import runs
 import tasks
 
+const first_retry_delay = 1s
+const longest_retry_delay = 1m
+
 // Something to do at each cutover, such as regenerating the ballot previews.
 pub type Handler { pub readonly name: Text, action: later fn(Cutover) fails Failure }
 
@@ -63,6 +66,16 @@ fn run_all<E: Copy>(
   done_through: Map<Text, Date>,
   report: concurrent fn(Run) fails E,
 ) fails E | RepeatedHandler | Stopped {
+  // Every handler succeeds for every cutover that it owes.
+  claim if succeeds {
+    every index, handler in handlers {
+      every cutover in rotation.cutovers {
+        is_done(cutover, done_through.get(handler.name))
+          or run_until_success(_, index, cutover) returned _
+      }
+    }
+  }
+
   if first_repeat(handlers.map(handler => handler.name)) is some(name) {
     fail RepeatedHandler { name }
   }
@@ -72,6 +85,8 @@ fn run_all<E: Copy>(
   })
 }
 
+// This and its helpers take a handler by its index, because a claim can't read an argument that
+// holds a function.
 fn run_in_order<E>(
   rotation: Rotation,
   handlers: [Handler],
@@ -79,28 +94,73 @@ fn run_in_order<E>(
   done_through: Date?,
   report: fn(Run) fails E,
 ) fails E | Stopped {
-  for cutover in rotation.cutovers {
+  claim if succeeds {
+    every cutover in rotation.cutovers {
+      is_done(cutover, done_through) or run_until_success(_, index, cutover) returned _
+    }
+  }
+
+  // No cutover's runs start until this handler has succeeded for each earlier one.
+  claim before run_until_success(_, _, cutover) {
+    every earlier in rotation.cutovers {
+      if earlier.date < cutover.date {
+        is_done(earlier, done_through) or run_until_success(_, index, earlier) returned _
+      }
+    }
+  }
+
+  // Only what's owed is run, and an old order never follows a newer one.
+  claim before run_until_success(_, which, cutover) {
+    which == index
+      and rotation.cutovers.has(cutover)
+      and not is_done(cutover, done_through)
+      and every run_until_success(_, _, earlier) returned _ { earlier.date < cutover.date }
+  }
+
+  for position, cutover in rotation.cutovers {
+    invariant every earlier in rotation.cutovers[..position] {
+      is_done(earlier, done_through) or run_until_success(_, index, earlier) returned _
+    }
+
+    invariant every run_until_success(_, _, earlier) returned _ {
+      position > 0 and earlier.date <= rotation.cutovers[position - 1].date
+    }
+
     // Progress goes by date and not by count, so it stays right when a closure is added.
     if done_through is some(date) and cutover.date <= date { continue }
-
-    var attempt = 1
-    loop {
-      :woke = clock.sleep_until(cutover.at) else fail Stopped {}
-      outcome = run_once(handlers, index, cutover)
-      report(Run { handler: handlers[index].name, cutover, attempt, outcome })
-      if outcome is :succeeded { break }
-      :woke = tasks.sleep(backoff.delay_after(attempt, first_retry_delay, longest_retry_delay))
-        else fail Stopped {}
-      attempt += 1
-    }
+    run_until_success(handlers, index, cutover, report)
   }
 }
 
-const first_retry_delay = 1s
-const longest_retry_delay = 1m
+fn run_until_success<E>(handlers: [Handler], index: Int, cutover: Cutover, report: fn(Run) fails E)
+    fails E | Stopped {
+  claim if succeeds { run_once(_, index, cutover) returned :succeeded }
 
-// This takes an index because a claim can't read an argument that holds a function.
+  // No run is early, or follows one that succeeded.
+  claim before run_once(_, which, given) {
+    which == index
+      and given == cutover
+      and last clock.sleep_until(cutover.at) returned :woke
+      and not run_once returned :succeeded
+  }
+
+  var attempt = 1
+  loop {
+    // A retry waits for the cutover too, in case the clock has been set back.
+    :woke = clock.sleep_until(cutover.at) else fail Stopped {}
+    outcome = run_once(handlers, index, cutover)
+    report(Run { handler: handlers[index].name, cutover: copy cutover, attempt, outcome })
+    if outcome is :succeeded { return }
+
+    delay = backoff.delay_after(attempt, first_retry_delay, longest_retry_delay)
+    :woke = tasks.sleep(delay) else fail Stopped {}
+    attempt += 1
+  }
+}
+
 fn run_once(handlers: [Handler], index: Int, cutover: Cutover) -> Outcome fails Stopped {
+  claim if succeeds and result is :succeeded { Handler.act(_, cutover) returned _ }
+
   if tasks.is_canceled() { fail Stopped {} }
 
   // A handler whose wait was cut short may return normally with its work half done.
@@ -110,7 +170,7 @@ fn run_once(handlers: [Handler], index: Int, cutover: Cutover) -> Outcome fails 
 }
 
 fn outcome_of(handler: Handler, cutover: Cutover) -> Outcome {
-  tasks.isolated(() => handler.action(cutover)) catch e {
+  tasks.isolated(() => handler.act(cutover)) catch e {
     return match e {
       Failure(failure) => :failed(failure.reason)
       tasks.StopReport(_) => :panicked
@@ -118,4 +178,12 @@ fn outcome_of(handler: Handler, cutover: Cutover) -> Outcome {
   }
 
   :succeeded
+}
+
+// Claims can name the calls of a method, but not those of a stored function.
+fn Handler.act(self, cutover: Cutover) fails Failure { @action(cutover) }
+
+// Whether an earlier process already ran the handler for this cutover.
+spec fn is_done(cutover: Cutover, done_through: Date?) -> Bool {
+  done_through is some(date) and cutover.date <= date
 }

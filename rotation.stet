@@ -40,9 +40,12 @@ pub type Rotation {
 
   claim every cutover in @cutovers { is_first_instant(cutover.at, cutover.date, @zone) }
 
-  // No two share an instant, so each order is in force for a while.
+  // They're in order, and no two share an instant, so each order is in force for a while.
   claim every later in 0..@cutovers.size {
-    every earlier in 0..later { @cutovers[earlier].at < @cutovers[later].at }
+    every earlier in 0..later {
+      @cutovers[earlier].at < @cutovers[later].at
+        and @cutovers[earlier].date < @cutovers[later].date
+    }
   }
 
 pub type Problem =
