@@ -143,9 +143,19 @@ test "a run that's cut short isn't reported as a success" {
   expect reports().is_empty()
 }
 
+test "no handler runs in a task that's already been stopped" {
+  Clock.ms = tuesday.ms()
+  expect tasks.limit_waits(1s, () => {
+    _ = tasks.sleep(2s)
+    election().run_handlers(() => [flaky("sites")], Office.note)
+  }) fails Stopped {}
+
+  expect orders("sites").is_empty()
+}
+
 test "a report that fails stops the handlers" {
-  expect election().run_handlers(() => [flaky("sites")], _ => fail Down {}) fails Down {}
-  expect orders("sites") == ["ABC"]
+  expect election().run_handlers(() => [slow(30h), flaky("sites")], _ => fail Down {}) fails Down {}
+  expect orders(each("slow", "sites")) == ["ABC"]
 }
 
 test "after a restart, each handler carries on from its own saved date" {

@@ -1,0 +1,56 @@
+// Runs several handlers at once, while their calls fail and the program crashes.
+
+import clock { FakeClock }
+import rotation { Handler, Run }
+import sim
+import time { Date }
+import ../samples { abc, moment }
+
+const names: List<Text> = ["previews", "sites", "log"]
+
+// What outlives a crash: the work that each handler did, and the progress that was saved.
+shared port World = Records { work, save, saved, work_of }
+
+type Records { done: List<(Text, Int)> = [], progress: Map<Text, Date> = Map() }
+
+fn Records.work(edit self, handler: Str, open_day: Int) { @done.push((handler, open_day)) }
+
+fn Records.save(edit self, handler: Str, date: Date) { @progress[handler] = date }
+
+fn Records.saved(self) -> Map<Text, Date> { @progress }
+
+fn Records.work_of(self, handler: Str) -> List<Int> {
+  @done.filter(entry => entry.0 == handler).map(entry => entry.1)
+}
+
+data Down {}
+
+fn unreliable(name: Str) -> Handler {
+  Handler.new(name, cutover => {
+    if sim.should_fail("before the work") { fail Down {} }
+    sim.sleep(1s)
+    World.work(name, cutover.open_day)
+    if sim.should_fail("after the work") { fail Down {} }
+  })
+}
+
+fn save(run: Run) {
+  sim.sleep(10ms)
+  if run.outcome is :succeeded { World.save(run.handler, run.cutover.date) }
+}
+
+test "every handler does every day's work in order, despite failures and crashes"
+    with World = Records {}, Clock = FakeClock { ms: moment("2027-11-07T23:58:00-06:00").ms() } {
+  rotation = abc("America/Chicago", "2027-11-05", "2027-11-08", ["2027-11-06"])
+  simulate(() => sim.with_crashes(() => {
+    expect rotation.run_handlers(() => names.map(unreliable), save, World.saved()) succeeds
+  }))
+
+  for name in names {
+    // A day's work can be repeated, but only before the next day's.
+    var days = World.work_of(name)
+    days.dedup()
+    expect days == [1, 2, 3]
+    expect World.saved().get(name) == rotation.calendar.last
+  }
+}
