@@ -1,0 +1,32 @@
+import system { FakeDisk, FakeLog, FakeStdout }
+
+with Fs, Disk, FileInfo, FileControl = FakeDisk.new(), Log = FakeLog.new()
+
+const schedule = """
+  In force on Saturday: Brooks, Chen, Alvarez
+  From Sun 00:00 CDT: Chen, Alvarez, Brooks
+  From Mon 00:00 CST: Alvarez, Brooks, Chen
+
+  """
+
+const log = """
+  Day 1, 2024-10-31: Alvarez, Brooks, Chen
+  Day 2, 2024-11-01: Brooks, Chen, Alvarez
+  Day 3, 2024-11-03: Chen, Alvarez, Brooks
+  Day 4, 2024-11-04: Alvarez, Brooks, Chen
+
+  """
+
+fn output_of_main() -> Text {
+  var stdout = FakeStdout.new()
+  code = with Console = edit stdout { main() }
+  expect code == 0
+  stdout.out.utf8_lossy()
+}
+
+test "the first run catches up, and the second has nothing left to do" {
+  expect output_of_main() == schedule + log
+  expect io.read_text("rotation-demo/preview.txt")
+    == "Ballot for 2024-11-04\nAlvarez\nBrooks\nChen\n"
+  expect output_of_main() == schedule
+}
