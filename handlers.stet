@@ -28,6 +28,16 @@ pub data Run { handler: Text, cutover: Cutover, attempt: Int, outcome: Outcome }
 
 pub type Outcome = succeeded | failed(Text) | panicked
 
+pub Outcome is Shown {
+  fn text(self) -> Text {
+    match self {
+      :succeeded => "succeeded"
+      :failed(reason) => "failed: {reason}"
+      :panicked => "panicked"
+    }
+  }
+}
+
 // The task was canceled, or reached its deadline, while some runs were still owed.
 pub data Stopped {}
 

@@ -81,8 +81,8 @@ test "a failed run is reported and retried, after a delay that doubles" {
   expect Office.calls("sites")[..3]
     == [("ABC", saturday), ("ABC", saturday + 1s), ("ABC", saturday + 3s)]
   expect reports() == [
-    `sites 2027-11-06 #1 failed("the site is down")`,
-    `sites 2027-11-06 #2 failed("the site is down")`,
+    "sites 2027-11-06 #1 failed: the site is down",
+    "sites 2027-11-06 #2 failed: the site is down",
     "sites 2027-11-06 #3 succeeded",
     "sites 2027-11-07 #1 succeeded",
     "sites 2027-11-09 #1 succeeded",
