@@ -66,6 +66,12 @@ pub fn Rotation.run_handlers<E: Copy>(
   report: scope concurrent fn(Run) fails E,
   done_through: Map<Text, Date> = Map(),
 ) fails E | RepeatedHandler | Stopped uses Clock, Timer, tasks {
+  claim if succeeds {
+    any run_all(rotation, _, saved) returned _ {
+      rotation.cutovers == @cutovers and saved == done_through
+    }
+  }
+
   runs.keeping(() => run_all(self, handlers(), done_through, report))
 }
 
@@ -85,6 +91,9 @@ fn run_all<E: Copy>(
       }
     }
   }
+
+  // None has a second task, which would repeat its runs.
+  claim if succeeds { run_in_order.calls.size == handlers.size }
 
   if first_repeat(handlers.map(handler => handler.name)) is some(name) {
     fail RepeatedHandler { name }
@@ -170,6 +179,7 @@ fn run_until_success<E>(handlers: [Handler], index: Int, cutover: Cutover, repor
 
 fn run_once(handlers: [Handler], index: Int, cutover: Cutover) -> Outcome fails Stopped {
   claim if succeeds and result is :succeeded { Handler.act(_, cutover) returned _ }
+  claim Handler.act.calls.size <= 1
 
   if tasks.is_canceled() { fail Stopped {} }
 
