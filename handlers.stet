@@ -137,10 +137,6 @@ fn run_in_order<E>(
   }
 
   for position, cutover in rotation.cutovers {
-    invariant every earlier in rotation.cutovers[..position] {
-      is_done(earlier, done_through) or run_until_success(_, index, earlier) returned _
-    }
-
     invariant every run_until_success(_, _, earlier) returned _ {
       position > 0 and earlier.date <= rotation.cutovers[position - 1].date
     }

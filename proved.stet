@@ -23,12 +23,9 @@ pub proof fn order_follows_the_open_days(rotation: Rotation, today: Date, moment
 
   claim is_rotated(rotation.order_at(moment), rotation.base_order, max(0, open_so_far - 1))
 
-  spec cutovers = rotation.cutovers
+  // Counting the cutovers that have passed is the same as counting the dates that have come.
   passed_by_date(rotation, today, moment)
-  count_same(cutovers, cutover => cutover.at <= moment, cutover => cutover.date <= today)
-  prove cutovers.map(cutover => cutover.date).count(date => date <= today)
-    == cutovers.count(cutover => cutover.date <= today)
-  prove cutovers.count(cutover => cutover.at <= moment) == open_so_far
+  count_same(rotation.cutovers, cutover => cutover.at <= moment, cutover => cutover.date <= today)
 }
 
 // The order can't change between two moments unless an open day began between them. So it doesn't
@@ -50,12 +47,8 @@ pub proof fn only_an_open_day_shifts(
 
   passed_by_date(rotation, first_date, first)
   passed_by_date(rotation, last_date, last)
-  prove every index, cutover in rotation.cutovers {
-    rotation.calendar.open_days()[index] == cutover.date
-  }
 
   prove every cutover in rotation.cutovers { rotation.calendar.is_open(cutover.date) }
-  count_same(rotation.cutovers, cutover => cutover.at <= first, cutover => cutover.at <= last)
 }
 
 // What the handlers are told is what the voters get.

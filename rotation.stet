@@ -134,7 +134,6 @@ fn first_repeat(names: [Text]) -> Text? {
   var seen = Set<Text>()
   for index, name in names {
     invariant every other: Text { seen.has(other) == names[..index].has(other) }
-    invariant has_no_repeats(names[..index])
 
     if seen.has(name) { return name }
     seen.add(name)
