@@ -1,0 +1,166 @@
+// Compares run_handlers with a timetable that's worked out by hand, at the size of a real election
+// and beyond. Each action signs its calls itself, so they can't be credited to another handler.
+
+import clock { FakeClock }
+import rotation { Calendar, Cutover, Handler, Outcome, Rotation, Run }
+import tasks
+import time { Date }
+import ../samples { day, moment, zone_named }
+
+type OpenDay = Int where 0 <= it <= 45
+type Failures = Int where 0 <= it <= 100_000
+type Hours = Int where 0 <= it <= 2_000
+
+// How one handler behaves. On `bad_day` it fails `failures` times, and on `slow_day` each run takes
+// `hours`. It's already done through `saved_day`. There's no open day 0, so that means never.
+data Plan {
+  saved_day: OpenDay = 0,
+  bad_day: OpenDay = 0,
+  failures: Failures = 0,
+  slow_day: OpenDay = 0,
+  hours: Hours = 0,
+}
+
+// The calls that one handler's action got, and the runs that were reported under its name. Times
+// are in seconds, since the simulator's clock gains a millisecond every few thousand task switches.
+data History { calls: List<(Cutover, Int)> = [], runs: List<Run> = [] }
+
+shared port Office = Logbook { call, note, history }
+
+type Logbook { histories: Map<Text, History> = Map(), tries: Map<(Text, Int), Int> = Map() }
+
+// Returns how many times this handler has been called for this cutover, counting this call.
+fn Logbook.call(edit self, name: Str, cutover: Cutover, at: Moment) -> Int {
+  @histories.get_or_insert(name, History {}).calls.push((cutover, at.seconds()))
+  edit tries = @tries.get_or_insert((name, cutover.open_day), 0)
+  tries += 1
+  tries
+}
+
+fn Logbook.note(edit self, run: Run) {
+  @histories.get_or_insert(run.handler, History {}).runs.push(run)
+}
+
+fn Logbook.history(self, name: Str) -> History { @histories.get(name) else History {} }
+
+const eve = moment("2027-10-03T12:00:00-05:00")
+
+with Office = Logbook {}, Clock = FakeClock { ms: eve.ms() }
+
+// It has 45 open days, and the clocks fall back on the 33rd.
+fn election() -> Rotation {
+  calendar = Calendar {
+    first: day("2027-10-04"),
+    last: day("2027-11-20"),
+    closed: ["2027-10-11", "2027-10-31", "2027-11-11"].map(day),
+  }
+
+  Rotation.new(List.filled_by(12, n => "Candidate {n}"), calendar, zone_named("America/Chicago"))
+}
+
+data Down {}
+
+Down is Shown {
+  fn text(self) -> Text { "down" }
+}
+
+fn handler_for(name: Str, plan: Plan) -> Handler {
+  Handler.new(name, cutover => {
+    tries = Office.call(name, cutover, Clock.now())
+    if cutover.open_day == plan.slow_day { _ = tasks.sleep(1h * plan.hours) }
+    if cutover.open_day == plan.bad_day and tries <= plan.failures { fail Down {} }
+  })
+}
+
+const first_delays: List<Duration> = [1s, 2s, 4s, 8s, 16s, 32s]
+
+// What should happen to one handler. That doesn't depend on the others.
+fn timetable(name: Str, plan: Plan, cutovers: [Cutover], start: Moment) -> History {
+  var history = History {}, now = start
+  for cutover in cutovers[plan.saved_day..] {
+    now = max(now, cutover.at)
+    failures = if cutover.open_day == plan.bad_day { plan.failures } else { 0 }
+    for attempt in 1..=failures + 1 {
+      history.calls.push((cutover, now.seconds()))
+      if cutover.open_day == plan.slow_day { now += 1h * plan.hours }
+      outcome: Outcome = if attempt <= failures { :failed("down") } else { :succeeded }
+      history.runs.push(Run { handler: name, cutover, attempt, outcome })
+      if attempt <= failures { now += first_delays.get(attempt - 1) else 1m }
+    }
+  }
+
+  history
+}
+
+fn expect_timetable(rotation: Rotation, plans: [Plan]) {
+  names = List.filled_by(plans.size, n => "handler {n}")
+  var saved = Map<Text, Date>()
+  for n, plan in plans {
+    if plan.saved_day > 0 { saved[names[n]] = rotation.cutovers[plan.saved_day - 1].date }
+  }
+
+  start = Clock.now()
+  expect rotation.run_handlers(
+    () => List.filled_by(plans.size, n => handler_for(names[n], plans[n])),
+    Office.note,
+    saved,
+  ) succeeds
+
+  for n, plan in plans {
+    expect Office.history(names[n]) == timetable(names[n], plan, rotation.cutovers, start)
+  }
+}
+
+test "a dozen handlers each keep to their own timetable for 45 days" {
+  expect election().cutovers.size == 45
+  expect_timetable(
+    election(),
+    List.filled_by(12, n => Plan {
+      saved_day: n % 5,
+      bad_day: 45 - 3 * n,
+      failures: n,
+      slow_day: 4 * n,
+      hours: 5 * n,
+    }),
+  )
+}
+
+test "a thousand handlers run on time while a thousand before them are stuck" {
+  Clock.ms = election().cutovers[43].at.ms()
+  stuck = List.filled(1_000, Plan { saved_day: 43, slow_day: 44, hours: 30 })
+  expect_timetable(election(), stuck + List.filled(1_000, Plan { saved_day: 43 }))
+}
+
+test "a calendar of ten years has no day that's skipped" {
+  calendar = Calendar { first: day("2017-10-04"), last: day("2027-10-04") }
+  rotation = Rotation.new(["A", "B", "C"], calendar, zone_named("America/Chicago"))
+  expect_timetable(rotation, [Plan {}])
+}
+
+test "retries outlast an outage that's longer than the election" {
+  set_time_limit(120s)
+  expect_timetable(election(), [Plan { bad_day: 1, failures: 100_000 }])
+  expect Clock.now() > eve + 24h * 69
+}
+
+test "a run can take longer than the election" {
+  expect_timetable(election(), [Plan { slow_day: 1, hours: 2_000 }])
+}
+
+test "with no handlers, or none that owes a run, it returns at once" {
+  expect_timetable(election(), List.filled(each(0, 5), Plan { saved_day: 45 }))
+  expect Clock.now() == eve
+}
+
+// Long outages and long runs are tested above, and would make each of these cases slow.
+type ShortPlan = Plan where it.failures <= 10 and it.hours <= 60
+type ShortPlans = List<ShortPlan> where it.size <= 6
+type DaysLate = Int where 0 <= it <= 50
+
+test "any handlers keep to their timetables, however late they start" (
+  plans: ShortPlans,
+  days_late: DaysLate,
+) {
+  Clock.ms = (eve + 24h * days_late).ms()
+  expect_timetable(election(), plans)
+}
