@@ -66,11 +66,34 @@ pub fn Rotation.run_handlers<E: Copy>(
   report: scope concurrent fn(Run) fails E,
   done_through: Map<Text, Date> = Map(),
 ) fails E | RepeatedHandler | Stopped uses Clock, Timer, tasks {
+  // No handler is left out. A claim can only call `handlers` if their actions use no ports, so the
+  // next one is needed too. It leads to run_all's claim, which is about any handlers.
+  claim if succeeds {
+    every handler in handlers() {
+      is_finished(handler.name, @cutovers, done_through.get(handler.name))
+    }
+  }
+
   claim if succeeds {
     any run_all(rotation, _, saved) returned _ {
       rotation.cutovers == @cutovers and saved == done_through
     }
   }
+
+  // An action only gets a cutover that it owes, after the earlier ones, and never early.
+  claim before Handler.act(_, name, cutover) {
+    @cutovers.has(cutover) and not is_done(cutover, done_through.get(name))
+  }
+
+  claim before Handler.act(_, name, cutover) {
+    every earlier in @cutovers {
+      earlier.date >= cutover.date
+        or is_done(earlier, done_through.get(name))
+        or has_succeeded(name, earlier)
+    }
+  }
+
+  claim before Handler.act(_, _, cutover) { clock.sleep_until(cutover.at) returned :woke }
 
   runs.keeping(() => run_all(self, handlers(), done_through, report))
 }
@@ -84,11 +107,8 @@ fn run_all<E: Copy>(
 ) fails E | RepeatedHandler | Stopped {
   // Every handler succeeds for every cutover that it owes.
   claim if succeeds {
-    every index, handler in handlers {
-      every cutover in rotation.cutovers {
-        is_done(cutover, done_through.get(handler.name))
-          or run_until_success(_, index, cutover) returned _
-      }
+    every handler in handlers {
+      is_finished(handler.name, rotation.cutovers, done_through.get(handler.name))
     }
   }
 
@@ -100,61 +120,53 @@ fn run_all<E: Copy>(
   }
 
   tasks.each_index(handlers.size, index => {
-    run_in_order(rotation, handlers, index, done_through.get(handlers[index].name), report)
+    handler = handlers[index]
+    run_in_order(rotation, handler, done_through.get(handler.name), report)
   })
 }
 
-// This and its helpers take a handler by its index, because a claim can't read an argument that
-// holds a function.
 fn run_in_order<E>(
   rotation: Rotation,
-  handlers: [Handler],
-  index: Int,
+  handler: Handler,
   done_through: Date?,
   report: fn(Run) fails E,
 ) fails E | Stopped {
-  claim if succeeds {
-    every cutover in rotation.cutovers {
-      is_done(cutover, done_through) or run_until_success(_, index, cutover) returned _
-    }
-  }
+  claim if succeeds { is_finished(handler.name, rotation.cutovers, done_through) }
 
   // No cutover's runs start until this handler has succeeded for each earlier one.
-  claim before run_until_success(_, _, cutover) {
+  claim before run_until_success(_, cutover) {
     every earlier in rotation.cutovers {
       if earlier.date < cutover.date {
-        is_done(earlier, done_through) or run_until_success(_, index, earlier) returned _
+        is_done(earlier, done_through) or has_succeeded(handler.name, earlier)
       }
     }
   }
 
   // Only what's owed is run, and an old order never follows a newer one.
-  claim before run_until_success(_, which, cutover) {
-    which == index
-      and rotation.cutovers.has(cutover)
+  claim before run_until_success(_, cutover) {
+    rotation.cutovers.has(cutover)
       and not is_done(cutover, done_through)
-      and every run_until_success(_, _, earlier) returned _ { earlier.date < cutover.date }
+      and every run_until_success(_, earlier) returned _ { earlier.date < cutover.date }
   }
 
   for position, cutover in rotation.cutovers {
-    invariant every run_until_success(_, _, earlier) returned _ {
+    invariant every run_until_success(_, earlier) returned _ {
       position > 0 and earlier.date <= rotation.cutovers[position - 1].date
     }
 
     // Progress goes by date and not by count, so it stays right when a closure is added.
     if done_through is some(date) and cutover.date <= date { continue }
-    run_until_success(handlers, index, cutover, report)
+    run_until_success(handler, cutover, report)
   }
 }
 
-fn run_until_success<E>(handlers: [Handler], index: Int, cutover: Cutover, report: fn(Run) fails E)
+fn run_until_success<E>(handler: Handler, cutover: Cutover, report: fn(Run) fails E)
     fails E | Stopped {
-  claim if succeeds { run_once(_, index, cutover) returned :succeeded }
+  claim if succeeds { has_succeeded(handler.name, cutover) }
 
   // No run is early, or follows one that succeeded.
-  claim before run_once(_, which, given) {
-    which == index
-      and given == cutover
+  claim before run_once(_, given) {
+    given == cutover
       and last clock.sleep_until(cutover.at) returned :woke
       and not run_once returned :succeeded
   }
@@ -163,8 +175,8 @@ fn run_until_success<E>(handlers: [Handler], index: Int, cutover: Cutover, repor
   loop {
     // A retry waits for the cutover too, in case the clock has been set back.
     :woke = clock.sleep_until(cutover.at) else fail Stopped {}
-    outcome = run_once(handlers, index, cutover)
-    report(Run { handler: handlers[index].name, cutover: copy cutover, attempt, outcome })
+    outcome = run_once(handler, cutover)
+    report(Run { handler: handler.name, cutover: copy cutover, attempt, outcome })
     if outcome is :succeeded { return }
 
     delay = backoff.delay_after(attempt, first_retry_delay, longest_retry_delay)
@@ -173,20 +185,20 @@ fn run_until_success<E>(handlers: [Handler], index: Int, cutover: Cutover, repor
   }
 }
 
-fn run_once(handlers: [Handler], index: Int, cutover: Cutover) -> Outcome fails Stopped {
-  claim if succeeds and result is :succeeded { Handler.act(_, cutover) returned _ }
+fn run_once(handler: Handler, cutover: Cutover) -> Outcome fails Stopped {
+  claim if succeeds and result is :succeeded { has_succeeded(handler.name, cutover) }
   claim Handler.act.calls.size <= 1
 
   if tasks.is_canceled() { fail Stopped {} }
 
   // A handler whose wait was cut short may return normally with its work half done.
-  ending = tasks.within(forever, () => outcome_of(handlers[index], cutover))
+  ending = tasks.within(forever, () => outcome_of(handler, cutover))
   :whole(outcome) = ending else fail Stopped {}
   outcome
 }
 
 fn outcome_of(handler: Handler, cutover: Cutover) -> Outcome {
-  tasks.isolated(() => handler.act(cutover)) catch e {
+  tasks.isolated(() => handler.act(handler.name, cutover)) catch e {
     return match e {
       Failure(failure) => :failed(failure.reason)
       tasks.StopReport(_) => :panicked
@@ -196,8 +208,26 @@ fn outcome_of(handler: Handler, cutover: Cutover) -> Outcome {
   :succeeded
 }
 
-// Claims can name the calls of a method, but not those of a stored function.
-fn Handler.act(self, cutover: Cutover) fails Failure { @action(cutover) }
+// Claims can name the calls of a method, but not those of a stored function, so only tests show
+// that this calls the action. Nor can they read a Handler in a call, so its name is passed too.
+fn Handler.act(self, name: Str, cutover: Cutover) fails Failure {
+  proved require name == @name
+
+  @action(cutover)
+}
+
+// The claims above are written in terms of these definitions.
+
+spec fn has_succeeded(name: Str, cutover: Cutover) -> Bool {
+  Handler.act(_, name, cutover) returned _
+}
+
+// Whether the handler has succeeded for every cutover that it owes.
+spec fn is_finished(name: Str, cutovers: [Cutover], done_through: Date?) -> Bool {
+  every cutover in cutovers {
+    is_done(cutover, done_through) or has_succeeded(name, cutover)
+  }
+}
 
 // Whether an earlier process already ran the handler for this cutover.
 spec fn is_done(cutover: Cutover, done_through: Date?) -> Bool {
