@@ -95,6 +95,11 @@ pub fn Rotation.run_handlers<E: Copy>(
 
   claim before Handler.act(_, _, cutover) { clock.sleep_until(cutover.at) returned :woke }
 
+  // A restart skips what was reported as done, so a false report would lose a run.
+  claim before tell(_, run) {
+    run.outcome is not :succeeded or has_succeeded(run.handler, run.cutover)
+  }
+
   runs.keeping(() => run_all(self, handlers(), done_through, report))
 }
 
@@ -137,7 +142,7 @@ fn run_in_order<E>(
   claim before run_until_success(_, cutover) {
     every earlier in rotation.cutovers {
       if earlier.date < cutover.date {
-        is_done(earlier, done_through) or has_succeeded(handler.name, earlier)
+        is_done(earlier, done_through) or is_settled(handler.name, earlier)
       }
     }
   }
@@ -162,7 +167,7 @@ fn run_in_order<E>(
 
 fn run_until_success<E>(handler: Handler, cutover: Cutover, report: fn(Run) fails E)
     fails E | Stopped {
-  claim if succeeds { has_succeeded(handler.name, cutover) }
+  claim if succeeds { is_settled(handler.name, cutover) }
 
   // No run is early, or follows one that succeeded.
   claim before run_once(_, given) {
@@ -171,12 +176,23 @@ fn run_until_success<E>(handler: Handler, cutover: Cutover, report: fn(Run) fail
       and not run_once returned :succeeded
   }
 
+  // Each run is reported once, as it was, before the next one starts.
+  claim before run_once(_, _) { tell.calls.size == run_once.calls.size }
+  claim before tell(_, run) {
+    run.handler == handler.name
+      and run.cutover == cutover
+      and run.attempt == run_once.calls.size
+      and run.attempt == tell.calls.size + 1
+      and last run_once returned outcome
+      and run.outcome == outcome
+  }
+
   var attempt = 1
   loop {
     // A retry waits for the cutover too, in case the clock has been set back.
     :woke = clock.sleep_until(cutover.at) else fail Stopped {}
     outcome = run_once(handler, cutover)
-    report(Run { handler: handler.name, cutover: copy cutover, attempt, outcome })
+    tell(report, Run { handler: handler.name, cutover: copy cutover, attempt, outcome })
     if outcome is :succeeded { return }
 
     delay = backoff.delay_after(attempt, first_retry_delay, longest_retry_delay)
@@ -216,17 +232,25 @@ fn Handler.act(self, name: Str, cutover: Cutover) fails Failure {
   @action(cutover)
 }
 
+// This lets claims name the calls of `report`.
+fn tell<E>(report: fn(Run) fails E, run: Run) fails E { report(run) }
+
 // The claims above are written in terms of these definitions.
 
 spec fn has_succeeded(name: Str, cutover: Cutover) -> Bool {
   Handler.act(_, name, cutover) returned _
 }
 
-// Whether the handler has succeeded for every cutover that it owes.
-spec fn is_finished(name: Str, cutovers: [Cutover], done_through: Date?) -> Bool {
-  every cutover in cutovers {
-    is_done(cutover, done_through) or has_succeeded(name, cutover)
+// Whether the handler has succeeded for this cutover, and that's been reported.
+spec fn is_settled(name: Str, cutover: Cutover) -> Bool {
+  has_succeeded(name, cutover) and any tell(_, run) returned _ {
+    run.handler == name and run.cutover == cutover and run.outcome is :succeeded
   }
+}
+
+// Whether that's so for every cutover that the handler owes.
+spec fn is_finished(name: Str, cutovers: [Cutover], done_through: Date?) -> Bool {
+  every cutover in cutovers { is_done(cutover, done_through) or is_settled(name, cutover) }
 }
 
 // Whether an earlier process already ran the handler for this cutover.
