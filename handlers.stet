@@ -100,6 +100,11 @@ pub fn Rotation.run_handlers<E: Copy>(
     run.outcome is not :succeeded or has_succeeded(run.handler, run.cutover)
   }
 
+  // It never gives up by itself.
+  claim if fails {
+    first_repeat returned some(_) or tell failed _ or was_interrupted()
+  }
+
   runs.keeping(() => run_all(self, handlers(), done_through, report))
 }
 
@@ -120,6 +125,12 @@ fn run_all<E: Copy>(
   // None has a second task, which would repeat its runs.
   claim if succeeds { run_in_order.calls.size == handlers.size }
 
+  // Handlers are refused only for sharing a name, and the other claims can tell them apart by it.
+  spec has_own_names = has_no_repeats(handlers.map(handler => handler.name))
+
+  claim if succeeds { has_own_names }
+  claim if fails and has_own_names { tell failed _ or was_interrupted() }
+
   if first_repeat(handlers.map(handler => handler.name)) is some(name) {
     fail RepeatedHandler { name }
   }
@@ -137,6 +148,7 @@ fn run_in_order<E>(
   report: fn(Run) fails E,
 ) fails E | Stopped {
   claim if succeeds { is_finished(handler.name, rotation.cutovers, done_through) }
+  claim if fails { tell failed _ or was_interrupted() }
 
   // No cutover's runs start until this handler has succeeded for each earlier one.
   claim before run_until_success(_, cutover) {
@@ -187,6 +199,14 @@ fn run_until_success<E>(handler: Handler, cutover: Cutover, report: fn(Run) fail
       and run.outcome == outcome
   }
 
+  // It only gives up if it's stopped, and never carries on past a report that failed.
+  claim if fails { tell failed _ or was_interrupted() }
+  claim if succeeds { tell never failed }
+
+  // There's one pause before each retry, of a minute at most.
+  claim before run_once(_, _) { pause.calls.size == run_once.calls.size }
+  claim before pause(delay) { delay <= 1m }
+
   var attempt = 1
   loop {
     // A retry waits for the cutover too, in case the clock has been set back.
@@ -196,7 +216,7 @@ fn run_until_success<E>(handler: Handler, cutover: Cutover, report: fn(Run) fail
     if outcome is :succeeded { return }
 
     delay = backoff.delay_after(attempt, first_retry_delay, longest_retry_delay)
-    :woke = tasks.sleep(delay) else fail Stopped {}
+    :woke = pause(delay) else fail Stopped {}
     attempt += 1
   }
 }
@@ -204,12 +224,12 @@ fn run_until_success<E>(handler: Handler, cutover: Cutover, report: fn(Run) fail
 fn run_once(handler: Handler, cutover: Cutover) -> Outcome fails Stopped {
   claim if succeeds and result is :succeeded { has_succeeded(handler.name, cutover) }
   claim Handler.act.calls.size <= 1
+  claim if succeeds { ending_of returned :whole(result) }
 
-  if tasks.is_canceled() { fail Stopped {} }
+  if is_canceled() { fail Stopped {} }
 
   // A handler whose wait was cut short may return normally with its work half done.
-  ending = tasks.within(forever, () => outcome_of(handler, cutover))
-  :whole(outcome) = ending else fail Stopped {}
+  :whole(outcome) = ending_of(handler, cutover) else fail Stopped {}
   outcome
 }
 
@@ -232,8 +252,18 @@ fn Handler.act(self, name: Str, cutover: Cutover) fails Failure {
   @action(cutover)
 }
 
-// This lets claims name the calls of `report`.
+// Claims can't name the calls of a parameter or of the tasks library, so they name these instead.
+// Keep each to a single call, since only tests would notice anything more.
+
 fn tell<E>(report: fn(Run) fails E, run: Run) fails E { report(run) }
+
+fn pause(delay: Duration) -> tasks.WaitEnd { tasks.sleep(delay) }
+
+fn is_canceled() -> Bool { tasks.is_canceled() }
+
+fn ending_of(handler: Handler, cutover: Cutover) -> tasks.Within<Outcome> {
+  tasks.within(forever, () => outcome_of(handler, cutover))
+}
 
 // The claims above are written in terms of these definitions.
 
@@ -251,6 +281,14 @@ spec fn is_settled(name: Str, cutover: Cutover) -> Bool {
 // Whether that's so for every cutover that the handler owes.
 spec fn is_finished(name: Str, cutovers: [Cutover], done_through: Date?) -> Bool {
   every cutover in cutovers { is_done(cutover, done_through) or is_settled(name, cutover) }
+}
+
+// Whether a cancel or a deadline was noticed.
+spec fn was_interrupted() -> Bool {
+  is_canceled returned true
+    or ending_of returned :cut_short(_)
+    or (any pause(_) returned end { end is not :woke })
+    or (any clock.sleep_until(_, _) returned end { end is not :woke })
 }
 
 // Whether an earlier process already ran the handler for this cutover.
