@@ -20,6 +20,8 @@ type Failure { reason: Text }
 pub fn Handler.new<E: Shown>(name: Str, action: concurrent fn(Cutover) fails E) -> Handler {
   from action
 
+  claim result.name == name
+
   Handler { name, action: cutover => action(cutover) catch e { fail Failure { reason: "{e}" } } }
 }
 
@@ -224,6 +226,7 @@ fn run_until_success<E>(handler: Handler, cutover: Cutover, report: fn(Run) fail
 fn run_once(handler: Handler, cutover: Cutover) -> Outcome fails Stopped {
   claim if succeeds and result is :succeeded { has_succeeded(handler.name, cutover) }
   claim Handler.act.calls.size <= 1
+  claim before ending_of(_, _) { is_canceled returned false }
   claim if succeeds { ending_of returned :whole(result) }
 
   if is_canceled() { fail Stopped {} }

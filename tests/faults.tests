@@ -1,8 +1,9 @@
 // Runs several handlers at once, while their calls fail and the program crashes.
 
 import clock { FakeClock }
-import rotation { Handler, Run }
+import rotation { Handler, Run, Stopped }
 import sim
+import tasks
 import time { Date }
 import ../samples { abc, moment }
 
@@ -52,5 +53,30 @@ test "every handler does every day's work in order, despite failures and crashes
     days.dedup()
     expect days == [1, 2, 3]
     expect World.saved().get(name) == rotation.calendar.last
+  }
+}
+
+// It goes on after a wait that was cut short, and returns as if it had done the work.
+fn careless(name: Str) -> Handler {
+  Handler.new(name, cutover => if tasks.sleep(1s) is :woke { World.work(name, cutover.open_day) })
+}
+
+test "wherever the handlers are stopped, a second start does the rest of the work"
+    with World = Records {}, Clock = FakeClock { ms: moment("2027-11-07T23:59:57-06:00").ms() } {
+  rotation = abc("America/Chicago", "2027-11-05", "2027-11-08", ["2027-11-06"])
+  limit = 250ms * each(0..16)
+  simulate(only: [], () => {
+    sim.set_max_delay(0s)
+    expect tasks.limit_waits(
+      limit,
+      () => rotation.run_handlers(() => names.map(careless), save),
+    ) fails Stopped {}
+    expect rotation.run_handlers(() => names.map(careless), save, World.saved()) succeeds
+  })
+
+  for name in names {
+    var days = World.work_of(name)
+    days.dedup()
+    expect days == [1, 2, 3]
   }
 }

@@ -1,5 +1,5 @@
 import clock { FakeClock }
-import rotation { Cutover, Handler, RepeatedHandler, Rotation, Run, Stopped }
+import rotation { Cutover, Handler, Outcome, Problem, RepeatedHandler, Rotation, Run, Stopped }
 import sim
 import tasks
 import time { Date }
@@ -117,11 +117,71 @@ test "a panic is retried like a failure" {
   expect reports()[0] == "log 2027-11-06 #1 panicked"
 }
 
+test "each panic in a long series is reported, and none stops another handler" {
+  sim.allow_panics(1_000)
+  election().run_handlers(
+    () => [
+      Handler.new("log", cutover => if Office.call("log", cutover, Clock.now()) <= 1_000 {
+        panic("a bug")
+      }),
+      flaky("sites"),
+    ],
+    Office.note,
+  )
+
+  expect Office.runs().filter(run => run.handler == "log").map(run => run.outcome)
+    == List<Outcome>.filled(1_000, :panicked) + List<Outcome>.filled(3, :succeeded)
+  expect Office.calls("sites") == [("ABC", saturday), ("BCA", sunday), ("CAB", tuesday)]
+}
+
+// The README asks for such a limit, so reaching it mustn't be mistaken for a stop.
+test "a run that reaches a time limit of its own is retried" {
+  election().run_handlers(
+    () => [
+      Handler.new("sites", cutover => {
+        hang = if Office.call("sites", cutover, Clock.now()) == 1 { 1h } else { 1s }
+        :woke = tasks.limit_waits(5s, () => tasks.sleep(hang)) else fail Down {}
+      }),
+    ],
+    Office.note,
+  )
+
+  expect orders("sites") == ["ABC", "ABC", "BCA", "CAB"]
+}
+
+test "a handler's name and its failure are reported as they are" {
+  name = each("", " Sites ", "Añasco/".repeat(500))
+  problem = Problem.repeated_candidate("Núñez\n".repeat(500))
+  election().run_handlers(
+    () => [
+      Handler.new(name, cutover => if Office.call(name, cutover, Clock.now()) == 1 {
+        fail problem
+      }),
+    ],
+    Office.note,
+  )
+
+  expect reports()[0] == "{name} 2027-11-06 #1 failed: {problem}"
+}
+
 test "a clock that's set back or forward neither repeats a run nor skips one" {
   Clock.jump_after(saturday + 1m - Clock.now(), each(-2h, 100h))
   election().run_handlers(() => [flaky("sites")], Office.note)
   expect orders("sites") == ["ABC", "BCA", "CAB"]
   expect Office.calls("sites")[1].1 >= sunday
+}
+
+test "after the clock jumps past midnight, the run is at most a minute late" {
+  Clock.jump_after(90s, 12h)
+  jumped_to = Clock.now() + 90s + 12h
+  election().run_handlers(() => [flaky("sites")], Office.note)
+  expect jumped_to <= Office.calls("sites")[0].1 <= jumped_to + 1m
+}
+
+test "a retry waits for midnight again if the clock is set back" {
+  Clock.jump_after(saturday + 500ms - Clock.now(), -2h)
+  election().run_handlers(() => [flaky("sites", 1)], Office.note)
+  expect Office.calls("sites")[..2] == [("ABC", saturday), ("ABC", saturday)]
 }
 
 test "a stop while waiting for midnight or for a retry is a failure" {
@@ -156,6 +216,17 @@ test "no handler runs in a task that's already been stopped" {
 test "a report that fails stops the handlers" {
   expect election().run_handlers(() => [slow(30h), flaky("sites")], _ => fail Down {}) fails Down {}
   expect orders(each("slow", "sites")) == ["ABC"]
+}
+
+test "a report that fails stops them even if its run failed too" {
+  expect election().run_handlers(
+    () => [flaky("sites", 1)],
+    run => {
+      if run.outcome is not :succeeded { fail Down {} }
+    },
+  ) fails Down {}
+
+  expect orders("sites") == ["ABC"]
 }
 
 test "after a restart, each handler carries on from its own saved date" {
