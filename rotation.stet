@@ -4,6 +4,9 @@ pub module
 
 must be proved
 
+// A panic here would stop every handler, or leave a polling site without an order.
+must only panic explicitly
+
 part handlers
 
 import time { Date }
@@ -79,6 +82,7 @@ pub fn Rotation.new(
   }
 
   claim succeeds == (is_valid_order(old base_order) and is_valid_calendar(old calendar, old zone))
+  claim if fails problem { is_true_of(problem, old base_order, old calendar, old zone) }
 
   if base_order.is_empty() { fail :no_candidates }
 
@@ -130,6 +134,7 @@ fn Rotation.count_until(self, moment: Moment) -> Size {
 
 fn first_repeat(names: [Text]) -> Text? {
   claim (result is none) == has_no_repeats(names)
+  claim if result is some(name) { is_repeated(name, names) }
 
   var seen = Set<Text>()
   for index, name in names {
@@ -170,6 +175,22 @@ pub spec fn is_valid_order(names: [Text]) -> Bool { names.size > 0 and has_no_re
 pub spec fn has_no_repeats(names: [Text]) -> Bool {
   every i in 0..names.size {
     every j in 0..i { names[i] != names[j] }
+  }
+}
+
+pub spec fn is_repeated(name: Str, names: [Text]) -> Bool {
+  any i in 0..names.size { names[i] == name and names[..i].has(name) }
+}
+
+// Whether the input really has this problem, so that the office is told the right thing to change.
+pub spec fn is_true_of(problem: Problem, names: [Text], calendar: Calendar, zone: Zone) -> Bool {
+  match problem {
+    :no_candidates => names.size == 0
+    :repeated_candidate(name) => is_repeated(name, names)
+    :no_open_days => every date: Date { not calendar.is_open(date) }
+    :year_out_of_range(date) => calendar.is_open(date) and not (1 <= date.year <= 9998)
+    :date_skipped_by_zone(date) => calendar.is_open(date)
+      and every at: Moment { not is_first_instant(at, date, zone) }
   }
 }
 

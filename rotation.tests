@@ -46,6 +46,7 @@ test "a base order needs candidates, each listed once" {
   utc = zone_named("UTC")
   expect Rotation.new([], calendar, utc) fails :no_candidates
   expect Rotation.new(["A", "B", "A"], calendar, utc) fails :repeated_candidate("A")
+  expect Rotation.new(["A", "B", "C", "B"], calendar, utc) fails :repeated_candidate("B")
   expect describe(Rotation.new(["A"], calendar, utc).cutovers)
     == ["1 2027-10-18 A", "2 2027-10-19 A"]
 }
@@ -63,6 +64,10 @@ test "the years 1 to 9998 are accepted" {
 }
 
 test "a problem names what has to be changed" {
+  expect "{Problem.no_candidates}" == "the base order has no candidates"
+  expect "{Problem.no_open_days}" == "the calendar has no open days"
+  expect "{Problem.year_out_of_range(day("9999-01-01"))}"
+    == "9999-01-01 isn't in the years 1 to 9998"
   expect "{Problem.repeated_candidate("Ito")}" == "the base order has Ito more than once"
   expect "{Problem.date_skipped_by_zone(day("2011-12-30"))}"
     == "the time zone skips all of 2011-12-30, so it has to be closed"
