@@ -30,3 +30,24 @@ test "the first run catches up, and the second has nothing left to do" {
     == "Ballot for 2024-11-04\nAlvarez\nBrooks\nChen\n"
   expect output_of_main() == schedule
 }
+
+test "only a run that succeeded is saved as progress" {
+  io.make_folders("rotation-demo/progress")
+  date = Date { year: 2024, month: 10, day: 31 }
+  cutover = Cutover { open_day: 1, date, at: date.start_of_day(), order: ["Alvarez"] }
+  record(Run { handler: "log", cutover, attempt: 1, outcome: each(:failed("down"), :panicked) })
+  expect load_progress().is_empty()
+
+  record(Run { handler: "log", cutover, attempt: 2, outcome: :succeeded })
+  expect load_progress().entry_list().map(entry => (entry.key, entry.value)) == [("log", date)]
+}
+
+test "a start carries on after the saved date" {
+  Fs.files["rotation-demo/progress/log"] = copy "2024-11-03".bytes
+  expect output_of_main() == schedule + "Day 4, 2024-11-04: Alvarez, Brooks, Chen\n"
+}
+
+test "damaged progress is refused" {
+  Fs.files["rotation-demo/progress/log"] = copy "2024-11".bytes
+  expect load_progress() fails DamagedProgress { handler: "log" }
+}
