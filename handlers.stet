@@ -152,6 +152,9 @@ fn run_in_order<E>(
   claim if succeeds { is_finished(handler.name, rotation.cutovers, done_through) }
   claim if fails { tell failed _ or was_interrupted() }
 
+  // No other handler is run from here.
+  claim before Handler.act(_, name, _) { name == handler.name }
+
   // No cutover's runs start until this handler has succeeded for each earlier one.
   claim before run_until_success(_, cutover) {
     every earlier in rotation.cutovers {
