@@ -19,7 +19,8 @@
 - An open day that the zone skips altogether, as Samoa skipped 2011-12-30, is refused. The office has to list it as closed.
 - Closures may be repeated or out of order, and those outside the period are ignored.
 - Retries never give up. The first comes after 1 s, and the delay doubles up to a minute. A panic counts as a failed run.
-- A handler that's failing or slow holds up only its own later runs.
+- A handler that's failing or waiting holds up only its own later runs. They all share one thread, so one that's computing holds up the others until it waits, ends or calls `tasks.yield_now()`.
+- If the clock jumps past a cutover, its runs start within a minute. If it's set back before one, a retry waits for that cutover again.
 - A run that's cut short by a cancel or a deadline isn't reported, and doesn't count as done.
 - Handlers' names have to differ, since their progress is saved by name.
 - A handler skips every cutover up to its saved date. So a past day that's reopened in the calendar gets no run from a handler that's already beyond it.

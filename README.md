@@ -44,21 +44,38 @@ That program saves nothing, so each start runs the handler from the first day ag
 | `Handler.new(name, action)` | Makes a handler, whose action may wait, use ports and fail. Call it inside the function that you pass to `run_handlers`. |
 | `run_handlers(handlers, report, done_through)` | Runs every handler for every cutover, and returns after the last. It calls `report` after each run. If its task is canceled first, it fails with `Stopped`. |
 
-- **Make handlers safe to repeat.** A run that fails or panics is retried until it succeeds, and a crash can repeat a run whose progress wasn't saved yet. Each handler has its own task, so one that's stuck holds up only itself. A run has no time limit, so put one on any call that could hang.
+- **Make handlers safe to repeat.** A run that fails or panics is retried until it succeeds, and a crash can repeat a run whose progress wasn't saved yet. Each handler has its own task, so one that's failing or waiting holds up only itself. A run has no time limit, so put one on any call that could hang.
+- **In a long computation,** call `tasks.yield_now()` often. The handlers share one thread, so the others can't run until you do.
 - **To survive a restart,** have `report` save the date of each run that succeeded, and pass each handler's latest in `done_through`. If `report` fails, `run_handlers` stops and fails in the same way.
 - **To add an emergency closure,** stop the handlers, make a new Rotation with that day closed, and run them again with their saved dates.
 
 ## What's proved
 These rely on what Stet's time, zone and task libraries promise.
+
+**The schedule**
 - The order on the k-th open day is the base order rotated by k − 1, and the order at any moment is a permutation of the base order. Nobody is first twice before everyone has been first once.
-- Once `Rotation.new` has accepted a calendar, each open day has exactly one cutover, at the first instant that the zone's clocks show its date, and no other day has one. That holds for any zone, whatever its clocks skip or repeat. It refuses only the cases in [NOTES.md](NOTES.md), such as an open day that the zone skips altogether.
+- Once `Rotation.new` has accepted a calendar, each open day has exactly one cutover, at the first instant that the zone's clocks show its date, and no other day has one. That holds for any zone, whatever its clocks skip or repeat.
+- `Rotation.new` refuses only the cases in [NOTES.md](NOTES.md), such as an open day that the zone skips altogether. The `Problem` that it gives is one that your input really has.
 - The order only changes when an open day begins. If the clocks fall back across midnight, the new day's order stays.
 - `latest_cutover` and `cutovers_after` split the schedule exactly at the moment that they're given.
-- If `run_handlers` returns, each handler has succeeded for every cutover after its saved date.
+
+**The handlers,** for any number of handlers, days and retries
+- If `run_handlers` returns, the handlers' names differ, each has succeeded for every cutover after its saved date, and each of those successes has been reported.
 - A handler doesn't start on a cutover until it has succeeded for all the earlier ones after its saved date, and has waited for that cutover's time. Within one call of `run_handlers`, it never repeats a run that succeeded, or goes back to an earlier day.
+- Each run that isn't cut short is reported once, before that handler's next, with its handler's name, its cutover and its attempt. It's only reported as a success if it was one.
+- Retries never give up. `run_handlers` only fails if a name is repeated, `report` fails, or it meets a cancel or a deadline. The pause before a retry is a minute at most.
+
+No index or sum in the package's own code can go out of range, apart from the 64-bit count of attempts.
+
+### Where the proofs stop
+- **At your action.** They follow a handler as far as `Handler.act`, and "succeeded" means that this returned. That it calls the action which you registered, and passes on its failure, is only tested.
+- **At your list of handlers.** One line takes the list from your function and hands it on. That it hands on all of it is proved for actions that use no ports. For others that line is only tested, and the proofs are about the list that it hands on.
+- **At `report` and the task library.** One-line helpers call `report`, sleep, and look for a cancel. The proofs are about the calls of those helpers, and what's in them is only tested. It's also only tested that your `report` is handed down to them unchanged, and that the package sets no deadline of its own.
+- **At time passing.** Nothing proves that a wait or a run ever ends.
 
 ## What's only tested
-- That a run calls the action which was registered for it, and that a failure of the action is caught.
-- That retries keep coming, their delays, what `report` is told, and how panics and cancels are handled.
-- That handlers don't hold each other up, and carry on correctly after a crash.
+- That each action gets the right calls at the right times, and `report` the right runs. They're compared with a timetable, for up to 2,000 handlers, ten years of open days, an outage of 69 days and a run of 83 days.
+- The exact delays between retries, the text of a failure, and how panics, cancels and jumps of the clock are handled.
+- That handlers don't hold each other up, and carry on correctly after a crash or a stop. One script also waits for a midnight on the real clock.
 - Real zones' clock changes. The results are only as current as the zone that you pass in.
+- The demo.

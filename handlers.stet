@@ -110,7 +110,7 @@ pub fn Rotation.run_handlers<E: Copy>(
   runs.keeping(() => run_all(self, handlers(), done_through, report))
 }
 
-// Each handler has a task of its own, so one that's failing or slow doesn't hold up the others.
+// Each handler has a task of its own, so one that's failing or waiting doesn't hold up the others.
 fn run_all<E: Copy>(
   rotation: Rotation,
   handlers: [Handler],
