@@ -213,6 +213,21 @@ test "no handler runs in a task that's already been stopped" {
   expect orders("sites").is_empty()
 }
 
+// Like a save to a file, it takes time, and fails if that's cut short.
+fn note_after(time: Duration, run: Run) {
+  :woke = tasks.sleep(time) else fail Down {}
+  Office.note(run)
+}
+
+test "a stop lets a report finish, and isn't mistaken for its failure" {
+  expect tasks.limit_waits(
+    saturday + 1s - Clock.now(),
+    () => election().run_handlers(() => [flaky("sites")], run => note_after(2s, run)),
+  ) fails Stopped {}
+
+  expect reports() == ["sites 2027-11-06 #1 succeeded"]
+}
+
 test "a report that fails stops the handlers" {
   expect election().run_handlers(() => [slow(30h), flaky("sites")], _ => fail Down {}) fails Down {}
   expect orders(each("slow", "sites")) == ["ABC"]
