@@ -1,7 +1,7 @@
 // Runs several handlers at once, while their calls fail and the program crashes.
 
 import clock { FakeClock }
-import rotation { Handler, Run, Stopped }
+import rotation { Handler, Rotation, Run, Stopped }
 import sim
 import tasks
 import time { Date }
@@ -79,4 +79,56 @@ test "wherever the handlers are stopped, a second start does the rest of the wor
     days.dedup()
     expect days == [1, 2, 3]
   }
+}
+
+// Like a save to a file, it takes time, and fails if that's cut short.
+fn save_slowly(run: Run) {
+  :woke = tasks.sleep(700ms) else fail Down {}
+  World.save(run.handler, run.cutover.date)
+}
+
+// Its work can't be interrupted, so it may end after the stop, and be reported then.
+fn steady(name: Str) -> Handler {
+  Handler.new(name, cutover => {
+    _ = as_cleanup(() => tasks.sleep(400ms))
+    World.work(name, cutover.open_day)
+  })
+}
+
+fn mixed_handlers() -> List<Handler> { [careless("previews"), steady("sites"), careless("log")] }
+
+type Stop = deadline | cancel | failed_report
+
+data Refused {}
+
+fn expect_to_stop(rotation: Rotation, stop: Stop, after: Duration) {
+  match stop {
+    :deadline => {
+      expect tasks.limit_waits(
+        after,
+        () => rotation.run_handlers(mixed_handlers, save_slowly),
+      ) fails Stopped {}
+    }
+    :cancel => {
+      expect tasks.cancel_when(
+        () => rotation.run_handlers(mixed_handlers, save_slowly),
+        () => { _ = tasks.sleep(after) },
+      ) fails Stopped {}
+    }
+    :failed_report => {
+      expect rotation.run_handlers(
+        () => mixed_handlers() + [Handler.new("refused", _ => { _ = tasks.sleep(after) })],
+        run => if run.handler == "refused" { fail Refused {} } else { save_slowly(run) },
+      ) fails Refused {}
+    }
+  }
+}
+
+test "however the handlers are stopped, all that they did is saved, and none of it is repeated"
+    with World = Records {}, Clock = FakeClock { ms: moment("2027-11-07T23:59:56-06:00").ms() } {
+  rotation = abc("America/Chicago", "2027-11-05", "2027-11-08", ["2027-11-06"])
+  expect_to_stop(rotation, each(Stop.all), 130ms * each(0..30))
+
+  expect rotation.run_handlers(mixed_handlers, save_slowly, World.saved()) succeeds
+  for name in names { expect World.work_of(name) == [1, 2, 3] }
 }
