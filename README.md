@@ -44,9 +44,9 @@ That program saves nothing, so each start runs the handler from the first day ag
 | `Handler.new(name, action)` | Makes a handler, whose action may wait, use ports and fail. Call it inside the function that you pass to `run_handlers`. |
 | `run_handlers(handlers, report, done_through)` | Runs every handler for every cutover, and returns after the last. It calls `report` after each run. If its task is canceled first, it fails with `Stopped`. |
 
-- **Make handlers safe to repeat.** A run that fails or panics is retried until it succeeds, and a crash can repeat a run whose progress wasn't saved yet. Each handler has its own task, so one that's failing or waiting holds up only itself. A run has no time limit, so put one on any call that could hang.
+- **Make handlers safe to repeat.** A run that fails or panics is retried until it succeeds, and the next start repeats one that was cut short by a stop, or wasn't saved before a crash. Each handler has its own task, so one that's failing or waiting holds up only itself. A run has no time limit, so put one on any call that could hang.
 - **In a long computation,** call `tasks.yield_now()` often. The handlers share one thread, so the others can't run until you do.
-- **To survive a restart,** have `report` save the date of each run that succeeded, and pass each handler's latest in `done_through`. If `report` fails, `run_handlers` stops and fails in the same way.
+- **To survive a restart,** have `report` save the date of each run that succeeded, and pass each handler's latest in `done_through`. If `report` fails, `run_handlers` stops and fails in the same way. A stop gives `report` 5 s to finish, and only then interrupts it.
 - **To add an emergency closure,** stop the handlers, make a new Rotation with that day closed, and run them again with their saved dates.
 
 ## What's proved

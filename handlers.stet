@@ -58,7 +58,7 @@ pub RepeatedHandler is Shown {
 // for the last. Cutovers that have already passed are run at once.
 //
 // `report` is called after each run, and that handler waits for it. If it fails, the handlers are
-// canceled, and this fails in the same way.
+// canceled, and this fails in the same way. A cancel gives `report` 5 s to finish.
 //
 // To carry on after a restart, have `report` save the date of each run that succeeded, and pass
 // each handler's latest in `done_through`, by its name.
@@ -217,7 +217,10 @@ fn run_until_success<E>(handler: Handler, cutover: Cutover, report: fn(Run) fail
     // A retry waits for the cutover too, in case the clock has been set back.
     :woke = clock.sleep_until(cutover.at) else fail Stopped {}
     outcome = run_once(handler, cutover)
-    tell(report, Run { handler: handler.name, cutover: copy cutover, attempt, outcome })
+
+    // A stop mustn't keep a finished run from being saved, or the next start would repeat it.
+    run = Run { handler: handler.name, cutover: copy cutover, attempt, outcome }
+    as_cleanup(() => tell(report, run))
     if outcome is :succeeded { return }
 
     delay = backoff.delay_after(attempt, first_retry_delay, longest_retry_delay)

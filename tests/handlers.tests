@@ -228,6 +228,25 @@ test "a stop lets a report finish, and isn't mistaken for its failure" {
   expect reports() == ["sites 2027-11-06 #1 succeeded"]
 }
 
+test "a report can take any time, but holds up a stop for only 5 s" {
+  stop = saturday + 1h
+  expect tasks.limit_waits(
+    stop - Clock.now(),
+    () => election().run_handlers(() => [flaky("sites")], run => note_after(2h, run)),
+  ) fails Down {}
+
+  expect Clock.now() == stop + 5s
+}
+
+test "a report's own time limit still applies" {
+  expect election().run_handlers(
+    () => [flaky("sites")],
+    run => tasks.limit_waits(1s, () => note_after(2s, run)),
+  ) fails Down {}
+
+  expect Clock.now() == saturday + 1s
+}
+
 test "a report that fails stops the handlers" {
   expect election().run_handlers(() => [slow(30h), flaky("sites")], _ => fail Down {}) fails Down {}
   expect orders(each("slow", "sites")) == ["ABC"]
