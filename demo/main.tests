@@ -1,4 +1,5 @@
 import system { FakeDisk, FakeLog, FakeStdout }
+import tasks
 
 with Fs, Disk, FileInfo, FileControl = FakeDisk.new(), Log = FakeLog.new()
 
@@ -50,4 +51,10 @@ test "a start carries on after the saved date" {
 test "damaged progress is refused" {
   Fs.files["rotation-demo/progress/log"] = copy "2024-11".bytes
   expect load_progress() fails DamagedProgress { handler: "log" }
+}
+
+test "a line that can't be written isn't saved as logged" {
+  var full = FakeStdout { lost: true }
+  _ = with Stdout, Console = edit full { tasks.limit_waits(10s, () => main()) }
+  expect load_progress().get("log") is none
 }
