@@ -10,6 +10,7 @@ Then put `may use Clock, Timer, tasks, clock.sleep_until` below the package's en
 
 ```stet
 import elections/rotation { Calendar, Handler, Rotation }
+import io
 import time { Date }
 import tzdata
 
@@ -26,7 +27,7 @@ fn main() {
 
   // These dates have passed, so the handler catches up at once. With yours, it waits for midnight.
   mayor.run_handlers(
-    () => [Handler.new("log", cutover => Console.print("{cutover.date}: {cutover.order}"))],
+    () => [Handler.new("log", cutover => io.write_stdout("{cutover.date}: {cutover.order}\n"))],
     run => if run.outcome is not :succeeded { Log.line("{run.handler}: {run.outcome}") },
   )
 }
@@ -45,6 +46,7 @@ That program saves nothing, so each start runs the handler from the first day ag
 | `run_handlers(handlers, report, done_through)` | Runs every handler for every cutover, and returns after the last. It calls `report` after each run. If its task is canceled first, it fails with `Stopped`. |
 
 - **Make handlers safe to repeat.** A run that fails or panics is retried until it succeeds, and the next start repeats one that was cut short by a stop, or wasn't saved before a crash. Each handler has its own task, so one that's failing or waiting holds up only itself. A run has no time limit, so put one on any call that could hang.
+- **Have an action fail if its work wasn't done.** One that returns counts as a success, and isn't retried. So log with `io.write_stdout`, since `Console.print` can lose a line without failing.
 - **In a long computation,** call `tasks.yield_now()` often. The handlers share one thread, so the others can't run until you do.
 - **To survive a restart,** have `report` save the date of each run that succeeded, and pass each handler's latest in `done_through`. If `report` fails, `run_handlers` stops and fails in the same way. A stop gives `report` 5 s to finish, and only then interrupts it.
 - **To add an emergency closure,** stop the handlers, make a new Rotation with that day closed, and run them again with their saved dates.

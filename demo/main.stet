@@ -4,10 +4,12 @@
 
 import io
 import rotation { Calendar, Cutover, Handler, Rotation, Run }
+import tasks
 import time { Date }
 import tzdata
 
 const folder: Path = "rotation-demo"
+const closed_pipe_code = 141
 
 fn main() {
   calendar = Calendar {
@@ -37,8 +39,12 @@ fn write_preview(cutover: Cutover) {
   io.save("{folder}/preview.txt", "Ballot for {cutover.date}\n{cutover.order.join("\n")}\n")
 }
 
+// Console.print can't fail, so a line that it lost would count as logged, and never be retried.
 fn log_order(cutover: Cutover) {
-  Console.print("Day {cutover.open_day}, {cutover.date}: {cutover.order.join(", ")}")
+  line = "Day {cutover.open_day}, {cutover.date}: {cutover.order.join(", ")}\n"
+
+  // No retry can reopen a pipe whose reader has gone, as after `| head`.
+  io.write_stdout(line) catch io.Error { reason: :closed, .. } { tasks.quit(closed_pipe_code) }
 }
 
 // Each handler has a file of its own, since their runs can end at the same time.

@@ -20,7 +20,7 @@ const log = """
 
 fn output_of_main() -> Text {
   var stdout = FakeStdout.new()
-  code = with Console = edit stdout { main() }
+  code = with Stdout, Console = edit stdout { main() }
   expect code == 0
   stdout.out.utf8_lossy()
 }
@@ -56,5 +56,19 @@ test "damaged progress is refused" {
 test "a line that can't be written isn't saved as logged" {
   var full = FakeStdout { lost: true }
   _ = with Stdout, Console = edit full { tasks.limit_waits(10s, () => main()) }
+  expect load_progress().get("log") is none
+}
+
+test "a line that failed is written once there's room" with Stdout, Console = FakeStdout.new() {
+  Stdout.write_unbuffered.answer_next(:failed(:full))
+  expect main() == 0
+  expect Stdout.out.utf8_lossy() == schedule + log
+}
+
+test "a closed pipe ends the demo, with the line still owed"
+    with Stdout, Console = FakeStdout.new() {
+  Stdout.write_unbuffered.answer_next(:failed(:closed))
+  tasks.each_index(1, _ => { _ = main() })
+  expect Stdout.out.utf8_lossy() == schedule
   expect load_progress().get("log") is none
 }
