@@ -64,7 +64,7 @@ These rely on what Stet's time, zone and task libraries promise.
 **The handlers,** for any number of handlers, days and retries
 - If `run_handlers` returns, the handlers' names differ, each has succeeded for every cutover after its saved date, and each of those successes has been reported.
 - A handler doesn't start on a cutover until it has succeeded for all the earlier ones after its saved date, and has waited for that cutover's time. Within one call of `run_handlers`, it never repeats a run that succeeded, or goes back to an earlier day.
-- Each run that isn't cut short is reported once, before that handler's next, with its handler's name, its cutover and its attempt. It's only reported as a success if it was one.
+- Each run that isn't cut short is reported once, before that handler's next, with its handler's name, its cutover and its attempt. It's only reported as a success, a failure or a panic if that's how it ended.
 - Retries never give up. `run_handlers` only fails if a name is repeated, `report` fails, or it meets a cancel or a deadline. The pause before a retry is a minute at most.
 
 No index or sum in the package's own code can go out of range, apart from the 64-bit count of attempts.
@@ -72,8 +72,8 @@ No index or sum in the package's own code can go out of range, apart from the 64
 ### Where the proofs stop
 - **At your action.** They follow a handler as far as `Handler.act`, and "succeeded" means that this returned. That it calls the action which you registered, and passes on its failure, is only tested.
 - **At your list of handlers.** One line takes the list from your function and hands it on. That it hands on all of it is proved for actions that use no ports. For others that line is only tested, and the proofs are about the list that it hands on.
-- **At `report` and the task library.** One-line helpers call `report`, sleep, and look for a cancel. The proofs are about the calls of those helpers, and what's in them is only tested. It's also only tested that your `report` is handed down to them unchanged, and that the package sets no deadline of its own.
-- **At time passing.** Nothing proves that a wait or a run ever ends.
+- **At `report` and the task library.** One-line helpers call `report`, sleep, catch a panic, and look for a cancel. The proofs are about the calls of those helpers, and what's in them is only tested. It's also only tested that your `report` is handed down to them unchanged, that a stop lets it finish, and that the package sets no deadline of its own.
+- **At time passing.** Nothing proves that a wait or a run ever ends, or that a run starts promptly. It's only tested that the package waits for nothing but cutovers and those pauses.
 
 ## What's only tested
 - That each action gets the right calls at the right times, and `report` the right runs. They're compared with a timetable, for up to 2,000 handlers, ten years of open days, an outage of 69 days and a run of 83 days.

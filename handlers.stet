@@ -102,6 +102,10 @@ pub fn Rotation.run_handlers<E: Copy>(
     run.outcome is not :succeeded or has_succeeded(run.handler, run.cutover)
   }
 
+  // Each step down is the only way to an action, so no run escapes the claims below.
+  claim never uses Handler.act except [run_in_order]
+  claim run_all.calls.size <= 1
+
   // It never gives up by itself.
   claim if fails {
     first_repeat returned some(_) or tell failed _ or was_interrupted()
@@ -151,6 +155,7 @@ fn run_in_order<E>(
 ) fails E | Stopped {
   claim if succeeds { is_finished(handler.name, rotation.cutovers, done_through) }
   claim if fails { tell failed _ or was_interrupted() }
+  claim never uses Handler.act except [run_until_success]
 
   // No other handler is run from here.
   claim before Handler.act(_, name, _) { name == handler.name }
@@ -185,6 +190,7 @@ fn run_in_order<E>(
 fn run_until_success<E>(handler: Handler, cutover: Cutover, report: fn(Run) fails E)
     fails E | Stopped {
   claim if succeeds { is_settled(handler.name, cutover) }
+  claim never uses Handler.act except [run_once]
 
   // No run is early, or follows one that succeeded.
   claim before run_once(_, given) {
@@ -203,6 +209,9 @@ fn run_until_success<E>(handler: Handler, cutover: Cutover, report: fn(Run) fail
       and last run_once returned outcome
       and run.outcome == outcome
   }
+
+  // The last run before a stop is reported too, unless it was cut short.
+  claim if fails { run_once failed _ or tell.calls.size == run_once.calls.size }
 
   // It only gives up if it's stopped, and never carries on past a report that failed.
   claim if fails { tell failed _ or was_interrupted() }
@@ -230,10 +239,16 @@ fn run_until_success<E>(handler: Handler, cutover: Cutover, report: fn(Run) fail
 }
 
 fn run_once(handler: Handler, cutover: Cutover) -> Outcome fails Stopped {
+  // The outcome is what happened. A false success would lose a run, and a false failure repeat one.
   claim if succeeds and result is :succeeded { has_succeeded(handler.name, cutover) }
+  claim if succeeds and result is :failed(_) { Handler.act failed _ }
+  claim if succeeds and result is :panicked { act_isolated failed tasks.StopReport(_) }
   claim Handler.act.calls.size <= 1
   claim before ending_of(_, _) { is_canceled returned false }
   claim if succeeds { ending_of returned :whole(result) }
+
+  // A run that has started is only left without an outcome if it's cut short.
+  claim if fails { not Handler.act called or ending_of returned :cut_short(_) }
 
   if is_canceled() { fail Stopped {} }
 
@@ -243,7 +258,7 @@ fn run_once(handler: Handler, cutover: Cutover) -> Outcome fails Stopped {
 }
 
 fn outcome_of(handler: Handler, cutover: Cutover) -> Outcome {
-  tasks.isolated(() => handler.act(handler.name, cutover)) catch e {
+  act_isolated(handler, cutover) catch e {
     return match e {
       Failure(failure) => :failed(failure.reason)
       tasks.StopReport(_) => :panicked
@@ -269,6 +284,10 @@ fn tell<E>(report: fn(Run) fails E, run: Run) fails E { report(run) }
 fn pause(delay: Duration) -> tasks.WaitEnd { tasks.sleep(delay) }
 
 fn is_canceled() -> Bool { tasks.is_canceled() }
+
+fn act_isolated(handler: Handler, cutover: Cutover) fails Failure | tasks.StopReport {
+  tasks.isolated(() => handler.act(handler.name, cutover))
+}
 
 fn ending_of(handler: Handler, cutover: Cutover) -> tasks.Within<Outcome> {
   tasks.within(forever, () => outcome_of(handler, cutover))
