@@ -1,6 +1,8 @@
 // The rules as an election office would put them, in terms of the clock on the wall and the public
 // calls. This file is only here for its proofs.
 
+must be proved
+
 import time { Date }
 import zone { Zone }
 import ./order { is_rotated }
