@@ -49,7 +49,7 @@ That program saves nothing, so each start runs the handler from the first day ag
 - **Have an action fail if its work wasn't done.** One that returns counts as a success, and isn't retried. So log with `io.write_stdout`, since `Console.print` can lose a line without failing.
 - **In a long computation,** call `tasks.yield_now()` often. The handlers share one thread, so the others can't run until you do.
 - **To survive a restart,** have `report` save the date of each run that succeeded, and pass each handler's latest in `done_through`. If `report` fails, `run_handlers` stops and fails in the same way. A stop gives `report` 5 s to finish, and only then interrupts it.
-- **To add an emergency closure,** stop the handlers, make a new Rotation with that day closed, and run them again with their saved dates.
+- **To add an emergency closure,** stop the handlers, make a new Rotation with that day closed, and run them again with their saved dates. Do it before the next open day's cutover. After that, the closure changes an order that they've already published, so first move their saved dates back to before the closed day.
 
 ## What's proved
 These rely on what Stet's time, zone and task libraries promise.
