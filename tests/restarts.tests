@@ -36,10 +36,14 @@ fn election(closed: [Int] = [], base_order: List<Text> = ["A", "B", "C"]) -> Rot
   Rotation.new(base_order, calendar, zone_named("America/Chicago"))
 }
 
+fn ballot(cutover: Cutover) -> Text {
+  "{cutover.date.day} #{cutover.open_day} {cutover.order.join("")}"
+}
+
 fn publisher(name: Str) -> Handler {
   Handler.new(name, cutover => {
     now = zone_named("America/Chicago").format("%d %H:%M", Clock.now())
-    Office.call("{now} {name} {cutover.date.day} #{cutover.open_day} {cutover.order.join("")}")
+    Office.call("{now} {name} {ballot(cutover)}")
   })
 }
 
@@ -68,4 +72,32 @@ test "closing a day before one that's been published is refused" {
   run_through(21)
   expect start(election([20]), local("21T06:00:00")) fails _
   expect Office.take_calls().is_empty() and Office.take_reports() == 0
+}
+
+// Up to four of the five days are closed, so there's always an open one.
+type Day = Int where 19 <= it <= 23
+type Closures = List<Day> where it.size <= 4
+type HalfDays = Int where 0 <= it <= 14
+
+data Schedule { closed: Closures, is_reordered: Bool }
+
+fn Schedule.rotation(self) -> Rotation {
+  election(@closed, if @is_reordered { ["A", "C", "B"] } else { ["A", "B", "C"] })
+}
+
+// From the start of the 18th to the start of the 25th.
+fn clock_at(half_days: HalfDays) -> Moment { local("18T00:00:00") + 12h * half_days }
+
+test "however the schedule changes, a start that's accepted leaves no ballot unpublished" (
+  starts: List<(HalfDays, Schedule)>,
+) {
+  var published = List<Text>()
+  for (time, schedule) in starts.sorted_by(each => each.0) {
+    rotation = schedule.rotation()
+    calls = start(rotation, clock_at(time), 1h) catch _ { continue }
+    published.append(calls)
+    for cutover in rotation.cutovers.filter(cutover => cutover.at <= clock_at(time)) {
+      expect published.any(call => call.ends_with(ballot(cutover)))
+    }
+  }
 }
