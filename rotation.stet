@@ -13,8 +13,10 @@ import time { Date }
 import zone { Zone }
 import ./calendar
 import ./order { is_rotated, rotated }
+import ./progress
 
 pub type Calendar = calendar.Calendar
+pub type Progress = progress.Progress
 
 // The start of an open day. `open_day` counts the open days from 1, and `at` is the day's first
 // local instant, which is midnight unless the clocks skip it. If midnight comes twice, it's the

@@ -3,7 +3,7 @@
 import time
 import tzdata
 import zone { Zone }
-import ./rotation { Calendar, Rotation }
+import ./rotation { Calendar, Cutover, Progress, Rotation }
 
 pub fn day(text: Str) -> time.Date { time.Date.parse(text) else panic("not a date: {text}") }
 
@@ -15,4 +15,11 @@ pub fn zone_named(name: Str) -> Zone { tzdata.load(name) else panic("not a zone:
 pub fn abc(zone_name: Str, first: Str, last: Str, closed: [Str] = []) -> Rotation {
   calendar = Calendar { first: day(first), last: day(last), closed: closed.map(day) }
   Rotation.new(["A", "B", "C"], calendar, zone_named(zone_name))
+}
+
+// The progress of a handler that has succeeded for just these.
+pub fn progress_of(cutovers: [Cutover]) -> Progress {
+  var progress = Progress.new()
+  for cutover in cutovers { progress.add(cutover) }
+  progress
 }

@@ -1,0 +1,61 @@
+// What one handler has succeeded for, and how that's saved.
+
+import crc
+import json { Json }
+import time { Date }
+import ./rotation { Cutover }
+
+// The cutovers that one handler has succeeded for. Save it as "{progress}", which is one line of
+// text, and load that with `Progress.parse`.
+//
+// It keeps the days that have since been closed, since they may be reopened.
+pub type Progress { ballots: Map<Date, Ballot> }
+
+Progress is Equal
+
+// A cutover's instant is left out, so that new rules for the zone don't undo any progress.
+data Ballot is Json { open_day: Int, order: List<Text> }
+
+// The progress of a handler that has never run.
+pub fn Progress.new() -> Progress { Progress { ballots: Map() } }
+
+// Whether the handler has succeeded for a cutover with this date, open-day number and order.
+pub fn Progress.has(self, cutover: Cutover) -> Bool {
+  @ballots.get(cutover.date) is some(ballot)
+    and ballot.open_day == cutover.open_day
+    and ballot.order == cutover.order
+}
+
+// Returns the latest day that the handler has succeeded for, if there is one.
+pub fn Progress.latest_day(self) -> Date? { @ballots.keys().max() }
+
+// Forgets `day` and every later one, so that the handler runs for them again.
+pub fn Progress.cut_back_before(edit self, day: Date) { @ballots.retain((date, _) => date < day) }
+
+internal fn Progress.add(edit self, cutover: Cutover) {
+  @ballots[cutover.date] = Ballot { open_day: cutover.open_day, order: cutover.order }
+}
+
+// Reads what "{progress}" gave. It returns none for anything else, such as a text that's damaged.
+pub fn Progress.parse(saved: [u8]) -> Progress? {
+  (sum, rest) = (try saved.utf8()).cut(' ')
+  body = try rest
+  if sum != checksum(body) { return none }
+  Progress { ballots: (try json.try_decode<Saved>(body)).ballots }
+}
+
+pub Progress is Shown, FromText {
+  fn text(self) -> Text {
+    body = json.encode(Saved { ballots: @ballots })
+    "{checksum(body)} {body}"
+  }
+
+  fn read(text: Str) -> Progress? { Progress.parse(text) }
+}
+
+data Saved { ballots: Map<Date, Ballot> }
+
+Saved is Json { is_saved = true }
+
+// JSON with a wrong digit or letter is still JSON, so without this it would be misread.
+fn checksum(body: Str) -> Text { crc.crc32(0, body).hex(8) }
