@@ -25,8 +25,9 @@ pub fn Handler.new<E: Shown>(name: Str, action: concurrent fn(Cutover) fails E) 
   Handler { name, action: cutover => action(cutover) catch e { fail Failure { reason: "{e}" } } }
 }
 
-// One run of a handler that has ended. `attempt` counts from 1 at each cutover.
-pub data Run { handler: Text, cutover: Cutover, attempt: Int, outcome: Outcome }
+// One run of a handler that has ended. `attempt` counts from 1 at each cutover. `progress` is all
+// that the handler has succeeded for, including this run if it did.
+pub data Run { handler: Text, cutover: Cutover, attempt: Int, outcome: Outcome, progress: Progress }
 
 pub type Outcome = succeeded | failed(Text) | panicked
 
@@ -60,37 +61,37 @@ pub RepeatedHandler is Shown {
 // `report` is called after each run, and that handler waits for it. If it fails, the handlers are
 // canceled, and this fails in the same way. A cancel gives `report` 5 s to finish.
 //
-// To carry on after a restart, have `report` save the date of each run that succeeded, and pass
-// each handler's latest in `done_through`, by its name.
+// To carry on after a restart, have `report` save the progress of each run that succeeded, and pass
+// each handler's latest in `saved`, by its name.
 pub fn Rotation.run_handlers<E: Copy>(
   self,
   handlers: scope fn() -> List<Handler>,
   report: scope concurrent fn(Run) fails E,
-  done_through: Map<Text, Date> = Map(),
+  saved: Map<Text, Progress> = Map(),
 ) fails E | RepeatedHandler | Stopped uses Clock, Timer, tasks {
   // No handler is left out. A claim can only call `handlers` if their actions use no ports, so the
   // next one is needed too. It leads to run_all's claim, which is about any handlers.
   claim if succeeds {
     every handler in handlers() {
-      is_finished(handler.name, @cutovers, done_through.get(handler.name))
+      is_finished(handler.name, @cutovers, saved.get(handler.name))
     }
   }
 
   claim if succeeds {
-    any run_all(rotation, _, saved) returned _ {
-      rotation.cutovers == @cutovers and saved == done_through
+    any run_all(rotation, _, given) returned _ {
+      rotation.cutovers == @cutovers and identical(given, saved)
     }
   }
 
   // An action only gets a cutover that it owes, after the earlier ones, and never early.
   claim before Handler.act(_, name, cutover) {
-    @cutovers.has(cutover) and not is_done(cutover, done_through.get(name))
+    @cutovers.has(cutover) and not is_done(cutover, saved.get(name))
   }
 
   claim before Handler.act(_, name, cutover) {
     every earlier in @cutovers {
       earlier.date >= cutover.date
-        or is_done(earlier, done_through.get(name))
+        or is_done(earlier, saved.get(name))
         or has_succeeded(name, earlier)
     }
   }
@@ -111,20 +112,20 @@ pub fn Rotation.run_handlers<E: Copy>(
     first_repeat returned some(_) or tell failed _ or was_interrupted()
   }
 
-  runs.keeping(() => run_all(self, handlers(), done_through, report))
+  runs.keeping(() => run_all(self, handlers(), saved, report))
 }
 
 // Each handler has a task of its own, so one that's failing or waiting doesn't hold up the others.
 fn run_all<E: Copy>(
   rotation: Rotation,
   handlers: [Handler],
-  done_through: Map<Text, Date>,
+  saved: Map<Text, Progress>,
   report: concurrent fn(Run) fails E,
 ) fails E | RepeatedHandler | Stopped {
   // Every handler succeeds for every cutover that it owes.
   claim if succeeds {
     every handler in handlers {
-      is_finished(handler.name, rotation.cutovers, done_through.get(handler.name))
+      is_finished(handler.name, rotation.cutovers, saved.get(handler.name))
     }
   }
 
@@ -143,17 +144,13 @@ fn run_all<E: Copy>(
 
   tasks.each_index(handlers.size, index => {
     handler = handlers[index]
-    run_in_order(rotation, handler, done_through.get(handler.name), report)
+    run_in_order(rotation, handler, saved.get(handler.name), report)
   })
 }
 
-fn run_in_order<E>(
-  rotation: Rotation,
-  handler: Handler,
-  done_through: Date?,
-  report: fn(Run) fails E,
-) fails E | Stopped {
-  claim if succeeds { is_finished(handler.name, rotation.cutovers, done_through) }
+fn run_in_order<E>(rotation: Rotation, handler: Handler, saved: Progress?, report: fn(Run) fails E)
+    fails E | Stopped {
+  claim if succeeds { is_finished(handler.name, rotation.cutovers, saved) }
   claim if fails { tell failed _ or was_interrupted() }
   claim never uses Handler.act except [run_until_success]
 
@@ -164,7 +161,7 @@ fn run_in_order<E>(
   claim before run_until_success(_, cutover) {
     every earlier in rotation.cutovers {
       if earlier.date < cutover.date {
-        is_done(earlier, done_through) or is_settled(handler.name, earlier)
+        is_done(earlier, saved) or is_settled(handler.name, earlier)
       }
     }
   }
@@ -172,23 +169,29 @@ fn run_in_order<E>(
   // Only what's owed is run, and an old order never follows a newer one.
   claim before run_until_success(_, cutover) {
     rotation.cutovers.has(cutover)
-      and not is_done(cutover, done_through)
+      and not is_done(cutover, saved)
       and every run_until_success(_, earlier) returned _ { earlier.date < cutover.date }
   }
 
+  var progress = saved else Progress.new()
+  latest_day = progress.latest_day()
   for position, cutover in rotation.cutovers {
     invariant every run_until_success(_, earlier) returned _ {
       position > 0 and earlier.date <= rotation.cutovers[position - 1].date
     }
 
     // Progress goes by date and not by count, so it stays right when a closure is added.
-    if done_through is some(date) and cutover.date <= date { continue }
-    run_until_success(handler, cutover, report)
+    if latest_day is some(date) and cutover.date <= date { continue }
+    run_until_success(handler, cutover, edit progress, report)
   }
 }
 
-fn run_until_success<E>(handler: Handler, cutover: Cutover, report: fn(Run) fails E)
-    fails E | Stopped {
+fn run_until_success<E>(
+  handler: Handler,
+  cutover: Cutover,
+  edit progress: Progress,
+  report: fn(Run) fails E,
+) fails E | Stopped {
   claim if succeeds { is_settled(handler.name, cutover) }
   claim never uses Handler.act except [run_once]
 
@@ -226,9 +229,10 @@ fn run_until_success<E>(handler: Handler, cutover: Cutover, report: fn(Run) fail
     // A retry waits for the cutover too, in case the clock has been set back.
     :woke = clock.sleep_until(cutover.at) else fail Stopped {}
     outcome = run_once(handler, cutover)
+    if outcome is :succeeded { progress.add(cutover) }
 
     // A stop mustn't keep a finished run from being saved, or the next start would repeat it.
-    run = Run { handler: handler.name, cutover: copy cutover, attempt, outcome }
+    run = Run { handler: handler.name, cutover: copy cutover, attempt, outcome, progress }
     as_cleanup(() => tell(report, run))
     if outcome is :succeeded { return }
 
@@ -307,8 +311,8 @@ spec fn is_settled(name: Str, cutover: Cutover) -> Bool {
 }
 
 // Whether that's so for every cutover that the handler owes.
-spec fn is_finished(name: Str, cutovers: [Cutover], done_through: Date?) -> Bool {
-  every cutover in cutovers { is_done(cutover, done_through) or is_settled(name, cutover) }
+spec fn is_finished(name: Str, cutovers: [Cutover], saved: Progress?) -> Bool {
+  every cutover in cutovers { is_done(cutover, saved) or is_settled(name, cutover) }
 }
 
 // Whether a cancel or a deadline was noticed.
@@ -320,6 +324,6 @@ spec fn was_interrupted() -> Bool {
 }
 
 // Whether an earlier process already ran the handler for this cutover.
-spec fn is_done(cutover: Cutover, done_through: Date?) -> Bool {
-  done_through is some(date) and cutover.date <= date
+spec fn is_done(cutover: Cutover, saved: Progress?) -> Bool {
+  saved?.latest_day() is some(date) and cutover.date <= date
 }

@@ -9,7 +9,10 @@ import ./rotation { Cutover }
 // text, and load that with `Progress.parse`.
 //
 // It keeps the days that have since been closed, since they may be reopened.
-pub type Progress { ballots: Map<Date, Ballot> }
+pub type Progress {
+  // Every Run has a copy, so without sharing, a long calendar would take quadratic time.
+  ballots: Frozen<Map<Date, Ballot>>,
+}
 
 Progress is Equal
 
@@ -17,7 +20,7 @@ Progress is Equal
 data Ballot is Json { open_day: Int, order: List<Text> }
 
 // The progress of a handler that has never run.
-pub fn Progress.new() -> Progress { Progress { ballots: Map() } }
+pub fn Progress.new() -> Progress { Progress { ballots: Frozen.of(Map()) } }
 
 // Whether the handler has succeeded for a cutover with this date, open-day number and order.
 pub fn Progress.has(self, cutover: Cutover) -> Bool {
@@ -30,10 +33,13 @@ pub fn Progress.has(self, cutover: Cutover) -> Bool {
 pub fn Progress.latest_day(self) -> Date? { @ballots.keys().max() }
 
 // Forgets `day` and every later one, so that the handler runs for them again.
-pub fn Progress.cut_back_before(edit self, day: Date) { @ballots.retain((date, _) => date < day) }
+pub fn Progress.cut_back_before(edit self, day: Date) {
+  @ballots = Frozen.of(@ballots.filter((date, _) => date < day))
+}
 
 internal fn Progress.add(edit self, cutover: Cutover) {
-  @ballots[cutover.date] = Ballot { open_day: cutover.open_day, order: cutover.order }
+  ballot = Ballot { open_day: cutover.open_day, order: cutover.order }
+  @ballots.edit_value(ballots => ballots[cutover.date] = ballot)
 }
 
 // Reads what "{progress}" gave. It returns none for anything else, such as a text that's damaged.
@@ -41,7 +47,7 @@ pub fn Progress.parse(saved: [u8]) -> Progress? {
   (sum, rest) = (try saved.utf8()).cut(' ')
   body = try rest
   if sum != checksum(body) { return none }
-  Progress { ballots: (try json.try_decode<Saved>(body)).ballots }
+  Progress { ballots: Frozen.of((try json.try_decode<Saved>(body)).ballots) }
 }
 
 pub Progress is Shown, FromText {

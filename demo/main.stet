@@ -3,7 +3,7 @@
 // until the folder rotation-demo is removed.
 
 import io
-import rotation { Calendar, Cutover, Handler, Rotation, Run }
+import rotation { Calendar, Cutover, Handler, Progress, Rotation, Run }
 import tasks
 import time { Date }
 import tzdata
@@ -50,7 +50,7 @@ fn log_order(cutover: Cutover) {
 // Each handler has a file of its own, since their runs can end at the same time.
 fn record(run: Run) {
   match run.outcome {
-    :succeeded => io.save("{folder}/progress/{run.handler}", "{run.cutover.date}")
+    :succeeded => io.save("{folder}/progress/{run.handler}", "{run.progress}")
     :failed(reason) => Log.line("{run.handler} failed for {run.cutover.date}: {reason}")
     :panicked => Log.line("{run.handler} panicked for {run.cutover.date}")
   }
@@ -58,15 +58,21 @@ fn record(run: Run) {
 
 data DamagedProgress { handler: Text }
 
-fn load_progress() -> Map<Text, Date> {
-  var done_through = Map<Text, Date>()
+DamagedProgress is Shown {
+  fn text(self) -> Text {
+    "the saved progress of {@handler} can't be read: remove it to run from the first day"
+  }
+}
+
+fn load_progress() -> Map<Text, Progress> {
+  var saved = Map<Text, Progress>()
   for handler in ["preview", "log"] {
-    saved = io.read("{folder}/progress/{handler}") catch io.Error { reason: :missing, .. } {
+    text = io.read("{folder}/progress/{handler}") catch io.Error { reason: :missing, .. } {
       continue
     }
 
-    done_through[handler] = Date.parse(saved) else fail DamagedProgress { handler }
+    saved[handler] = Progress.parse(text) else fail DamagedProgress { handler }
   }
 
-  done_through
+  saved
 }

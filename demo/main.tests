@@ -1,5 +1,6 @@
 import system { FakeDisk, FakeLog, FakeStdout }
 import tasks
+import ../samples { progress_of }
 
 with Fs, Disk, FileInfo, FileControl = FakeDisk.new(), Log = FakeLog.new()
 
@@ -36,20 +37,40 @@ test "only a run that succeeded is saved as progress" {
   io.make_folders("rotation-demo/progress")
   date = Date { year: 2024, month: 10, day: 31 }
   cutover = Cutover { open_day: 1, date, at: date.start_of_day(), order: ["Alvarez"] }
-  record(Run { handler: "log", cutover, attempt: 1, outcome: each(:failed("down"), :panicked) })
+  outcome: rotation.Outcome = each(:failed("down"), :panicked)
+  record(Run { handler: "log", cutover, attempt: 1, outcome, progress: Progress.new() })
   expect load_progress().is_empty()
 
-  record(Run { handler: "log", cutover, attempt: 2, outcome: :succeeded })
-  expect load_progress().entry_list().map(entry => (entry.key, entry.value)) == [("log", date)]
+  progress = progress_of([cutover])
+  record(Run { handler: "log", cutover, attempt: 2, outcome: :succeeded, progress })
+  expect load_progress().entry_list().map(entry => (entry.key, entry.value)) == [("log", progress)]
 }
 
-test "a start carries on after the saved date" {
-  Fs.files["rotation-demo/progress/log"] = copy "2024-11-03".bytes
+test "a start carries on after the saved progress" {
+  _ = output_of_main()
+  var progress = copy load_progress()["log"]
+  progress.cut_back_before(Date { year: 2024, month: 11, day: 4 })
+  io.save("rotation-demo/progress/log", "{progress}")
   expect output_of_main() == schedule + "Day 4, 2024-11-04: Alvarez, Brooks, Chen\n"
 }
 
-test "damaged progress is refused" {
-  Fs.files["rotation-demo/progress/log"] = copy "2024-11".bytes
+// Runs the demo with this as the log's progress, and none for the preview.
+fn expect_to_refuse(progress: Str, message: Str) {
+  Fs.files.clear()
+  Fs.files["rotation-demo/progress/log"] = copy progress.bytes
+  var stdout = FakeStdout.new()
+  code = with Stdout, Console = edit stdout { main() }
+  expect code == 1
+  expect Log.lines.any(line => line.contains(message))
+  expect stdout.out.utf8_lossy() == schedule
+  expect Fs.files.keys() == ["rotation-demo/progress/log"]
+}
+
+test "a saved date, or damaged progress, is refused before any handler runs" {
+  _ = output_of_main()
+  good = io.read_text("rotation-demo/progress/log")
+  damaged: Text = each("2024-11-04", "2024-11", "", good[..good.size / 2])
+  expect_to_refuse(damaged, "the saved progress of log can't be read")
   expect load_progress() fails DamagedProgress { handler: "log" }
 }
 

@@ -1,24 +1,23 @@
 // Runs several handlers at once, while their calls fail and the program crashes.
 
 import clock { FakeClock }
-import rotation { Handler, Rotation, Run, Stopped }
+import rotation { Handler, Progress, Rotation, Run, Stopped }
 import sim
 import tasks
-import time { Date }
-import ../samples { abc, moment }
+import ../samples { abc, moment, progress_of }
 
 const names: List<Text> = ["previews", "sites", "log"]
 
 // What outlives a crash: the work that each handler did, and the progress that was saved.
 shared port World = Records { work, save, saved, work_of }
 
-type Records { done: List<(Text, Int)> = [], progress: Map<Text, Date> = Map() }
+type Records { done: List<(Text, Int)> = [], progress: Map<Text, Progress> = Map() }
 
 fn Records.work(edit self, handler: Str, open_day: Int) { @done.push((handler, open_day)) }
 
-fn Records.save(edit self, handler: Str, date: Date) { @progress[handler] = date }
+fn Records.save(edit self, handler: Str, progress: Progress) { @progress[handler] = progress }
 
-fn Records.saved(self) -> Map<Text, Date> { @progress }
+fn Records.saved(self) -> Map<Text, Progress> { @progress }
 
 fn Records.work_of(self, handler: Str) -> List<Int> {
   @done.filter(entry => entry.0 == handler).map(entry => entry.1)
@@ -37,7 +36,7 @@ fn unreliable(name: Str) -> Handler {
 
 fn save(run: Run) {
   sim.sleep(10ms)
-  if run.outcome is :succeeded { World.save(run.handler, run.cutover.date) }
+  if run.outcome is :succeeded { World.save(run.handler, run.progress) }
 }
 
 test "every handler does every day's work in order, despite failures and crashes"
@@ -52,7 +51,7 @@ test "every handler does every day's work in order, despite failures and crashes
     var days = World.work_of(name)
     days.dedup()
     expect days == [1, 2, 3]
-    expect World.saved().get(name) == rotation.calendar.last
+    expect World.saved().get(name) == progress_of(rotation.cutovers)
   }
 }
 
@@ -84,7 +83,7 @@ test "wherever the handlers are stopped, a second start does the rest of the wor
 // Like a save to a file, it takes time, and fails if that's cut short.
 fn save_slowly(run: Run) {
   :woke = tasks.sleep(700ms) else fail Down {}
-  World.save(run.handler, run.cutover.date)
+  World.save(run.handler, run.progress)
 }
 
 // Its work can't be interrupted, so it may end after the stop, and be reported then.

@@ -1,9 +1,10 @@
 import clock { FakeClock }
-import rotation { Cutover, Handler, Outcome, Problem, RepeatedHandler, Rotation, Run, Stopped }
+import rotation {
+  Cutover, Handler, Outcome, Problem, Progress, RepeatedHandler, Rotation, Run, Stopped,
+}
 import sim
 import tasks
-import time { Date }
-import ../samples { abc, day, moment }
+import ../samples { abc, moment, progress_of }
 
 // The test's record of the handlers' calls and the reports.
 shared port Office = Logbook { call, note, calls, runs }
@@ -87,6 +88,12 @@ test "a failed run is reported and retried, after a delay that doubles" {
     "sites 2027-11-07 #1 succeeded",
     "sites 2027-11-09 #1 succeeded",
   ]
+}
+
+test "a report's progress has each success so far, and no run that failed" {
+  election().run_handlers(() => [flaky("sites", 1)], Office.note)
+  expect Office.runs().map(run => run.progress)
+    == List.filled_by(4, days => progress_of(election().cutovers[..days]))
 }
 
 test "a handler that fails past the next cutover holds up only itself" {
@@ -263,10 +270,13 @@ test "a report that fails stops them even if its run failed too" {
   expect orders("sites") == ["ABC"]
 }
 
-test "after a restart, each handler carries on from its own saved date" {
+test "after a restart, each handler carries on from its own saved progress" {
   Clock.ms = (sunday + 5h).ms()
-  saved: Map<Text, Date> =
-    Map.of_pairs([("previews", day("2027-11-07")), ("sites", day("2027-11-06"))])
+  saved: Map<Text, Progress> = Map.of_pairs([
+    ("previews", progress_of(election().cutovers[..2])),
+    ("sites", progress_of(election().cutovers[..1])),
+  ])
+
   election()
     .run_handlers(() => [flaky("previews"), flaky("sites"), flaky("new")], Office.note, saved)
   expect orders("previews") == ["CAB"]
@@ -278,7 +288,7 @@ test "if a day is closed after its cutover, its order goes to the next open day"
   Clock.ms = (sunday + 5h).ms()
   snowed_in = abc("America/Chicago", "2027-11-06", "2027-11-09", ["2027-11-07", "2027-11-08"])
   snowed_in.run_handlers(() => [flaky("sites")], Office.note, Map.of_pairs([
-    ("sites", day("2027-11-07")),
+    ("sites", progress_of(election().cutovers[..2])),
   ]))
   expect Office.calls("sites") == [("BCA", tuesday)]
 }

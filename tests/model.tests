@@ -2,10 +2,9 @@
 // and beyond. Each action signs its calls itself, so they can't be credited to another handler.
 
 import clock { FakeClock }
-import rotation { Calendar, Cutover, Handler, Outcome, Rotation, Run }
+import rotation { Calendar, Cutover, Handler, Outcome, Progress, Rotation, Run }
 import tasks
-import time { Date }
-import ../samples { day, moment, zone_named }
+import ../samples { day, moment, progress_of, zone_named }
 
 type OpenDay = Int where 0 <= it <= 45
 type Failures = Int where 0 <= it <= 100_000
@@ -23,7 +22,12 @@ data Plan {
 
 // The calls that one handler's action got, and the runs that were reported under its name. Times
 // are in seconds, since the simulator's clock gains a millisecond every few thousand task switches.
-data History { calls: List<(Cutover, Int)> = [], runs: List<Run> = [] }
+// Only the last day's progress is kept, since copying it for each day of ten years would be slow.
+data History {
+  calls: List<(Cutover, Int)> = [],
+  runs: List<(Cutover, Int, Outcome)> = [],
+  progress: Progress? = none,
+}
 
 shared port Office = Logbook { call, note, history }
 
@@ -37,8 +41,10 @@ fn Logbook.call(edit self, name: Str, cutover: Cutover, at: Moment) -> Int {
   tries
 }
 
-fn Logbook.note(edit self, run: Run) {
-  @histories.get_or_insert(run.handler, History {}).runs.push(run)
+fn Logbook.note(edit self, run: Run, last_day: Int) {
+  edit history = @histories.get_or_insert(run.handler, History {})
+  history.runs.push((run.cutover, run.attempt, run.outcome))
+  if run.cutover.open_day == last_day { history.progress = run.progress }
 }
 
 fn Logbook.history(self, name: Str) -> History { @histories.get(name) else History {} }
@@ -75,7 +81,7 @@ fn handler_for(name: Str, plan: Plan) -> Handler {
 const first_delays: List<Duration> = [1s, 2s, 4s, 8s, 16s, 32s]
 
 // What should happen to one handler. That doesn't depend on the others.
-fn timetable(name: Str, plan: Plan, cutovers: [Cutover], start: Moment) -> History {
+fn timetable(plan: Plan, cutovers: [Cutover], start: Moment) -> History {
   var history = History {}, now = start
   for cutover in cutovers[plan.saved_day..] {
     now = max(now, cutover.at)
@@ -84,30 +90,33 @@ fn timetable(name: Str, plan: Plan, cutovers: [Cutover], start: Moment) -> Histo
       history.calls.push((cutover, now.seconds()))
       if cutover.open_day == plan.slow_day { now += 1h * plan.hours }
       outcome: Outcome = if attempt <= failures { :failed("down") } else { :succeeded }
-      history.runs.push(Run { handler: name, cutover, attempt, outcome })
+      history.runs.push((cutover, attempt, outcome))
       if attempt <= failures { now += first_delays.get(attempt - 1) else 1m }
     }
   }
 
+  if plan.saved_day < cutovers.size { history.progress = progress_of(cutovers) }
   history
 }
 
 fn expect_timetable(rotation: Rotation, plans: [Plan]) {
   names = List.filled_by(plans.size, n => "handler {n}")
-  var saved = Map<Text, Date>()
+  var saved = Map<Text, Progress>()
   for n, plan in plans {
-    if plan.saved_day > 0 { saved[names[n]] = rotation.cutovers[plan.saved_day - 1].date }
+    if plan.saved_day > 0 {
+      saved[names[n]] = progress_of(rotation.cutovers[..plan.saved_day])
+    }
   }
 
   start = Clock.now()
   expect rotation.run_handlers(
     () => List.filled_by(plans.size, n => handler_for(names[n], plans[n])),
-    Office.note,
+    run => Office.note(run, rotation.cutovers.size),
     saved,
   ) succeeds
 
   for n, plan in plans {
-    expect Office.history(names[n]) == timetable(names[n], plan, rotation.cutovers, start)
+    expect Office.history(names[n]) == timetable(plan, rotation.cutovers, start)
   }
 }
 

@@ -1,7 +1,7 @@
 // Restarts the handlers from their saved progress, with another schedule or another clock.
 
 import clock { FakeClock }
-import rotation { Calendar, Cutover, Handler, Rotation, Run, Stopped }
+import rotation { Calendar, Cutover, Handler, Progress, Rotation, Run, Stopped }
 import tasks
 import time { Date }
 import ../samples { moment, zone_named }
@@ -9,16 +9,16 @@ import ../samples { moment, zone_named }
 // What outlives a restart: the progress that was saved, and a record of the calls and the reports.
 shared port Office = Records { call, note, saved, take_calls, take_reports }
 
-type Records { calls: List<Text> = [], reports: Int = 0, progress: Map<Text, Date> = Map() }
+type Records { calls: List<Text> = [], reports: Int = 0, progress: Map<Text, Progress> = Map() }
 
 fn Records.call(edit self, call: Str) { @calls.push(call) }
 
 fn Records.note(edit self, run: Run) {
   @reports += 1
-  if run.outcome is :succeeded { @progress[run.handler] = run.cutover.date }
+  if run.outcome is :succeeded { @progress[run.handler] = run.progress }
 }
 
-fn Records.saved(self) -> Map<Text, Date> { @progress }
+fn Records.saved(self) -> Map<Text, Progress> { @progress }
 
 fn Records.take_calls(edit self) -> List<Text> { replace(edit @calls, []) }
 
