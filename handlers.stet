@@ -62,13 +62,14 @@ pub RepeatedHandler is Shown {
 // canceled, and this fails in the same way. A cancel gives `report` 5 s to finish.
 //
 // To carry on after a restart, have `report` save the progress of each run that succeeded, and pass
-// each handler's latest in `saved`, by its name.
+// each handler's latest in `saved`, by its name. Progress that doesn't fit is refused before any
+// handler runs.
 pub fn Rotation.run_handlers<E: Copy>(
   self,
   handlers: scope fn() -> List<Handler>,
   report: scope concurrent fn(Run) fails E,
   saved: Map<Text, Progress> = Map(),
-) fails E | RepeatedHandler | Stopped uses Clock, Timer, tasks {
+) fails E | RepeatedHandler | RefusedProgress | Stopped uses Clock, Timer, tasks {
   // No handler is left out. A claim can only call `handlers` if their actions use no ports, so the
   // next one is needed too. It leads to run_all's claim, which is about any handlers.
   claim if succeeds {
@@ -121,7 +122,7 @@ fn run_all<E: Copy>(
   handlers: [Handler],
   saved: Map<Text, Progress>,
   report: concurrent fn(Run) fails E,
-) fails E | RepeatedHandler | Stopped {
+) fails E | RepeatedHandler | RefusedProgress | Stopped {
   // Every handler succeeds for every cutover that it owes.
   claim if succeeds {
     every handler in handlers {
@@ -140,6 +141,11 @@ fn run_all<E: Copy>(
 
   if first_repeat(handlers.map(handler => handler.name)) is some(name) {
     fail RepeatedHandler { name }
+  }
+
+  for handler in handlers {
+    progress = saved.get(handler.name) else continue
+    if rotation.refusal(handler.name, progress) is some(refusal) { fail refusal }
   }
 
   tasks.each_index(handlers.size, index => {
@@ -174,14 +180,12 @@ fn run_in_order<E>(rotation: Rotation, handler: Handler, saved: Progress?, repor
   }
 
   var progress = saved else Progress.new()
-  latest_day = progress.latest_day()
   for position, cutover in rotation.cutovers {
     invariant every run_until_success(_, earlier) returned _ {
       position > 0 and earlier.date <= rotation.cutovers[position - 1].date
     }
 
-    // Progress goes by date and not by count, so it stays right when a closure is added.
-    if latest_day is some(date) and cutover.date <= date { continue }
+    if progress.has(cutover) { continue }
     run_until_success(handler, cutover, edit progress, report)
   }
 }
@@ -323,7 +327,7 @@ spec fn was_interrupted() -> Bool {
     or (any clock.sleep_until(_, _) returned end { end is not :woke })
 }
 
-// Whether an earlier process already ran the handler for this cutover.
+// Whether an earlier process already ran the handler for this date, number and order.
 spec fn is_done(cutover: Cutover, saved: Progress?) -> Bool {
-  saved?.latest_day() is some(date) and cutover.date <= date
+  saved is some(progress) and progress.has(cutover)
 }

@@ -1,13 +1,15 @@
 // Restarts the handlers from their saved progress, with another schedule or another clock.
 
 import clock { FakeClock }
-import rotation { Calendar, Cutover, Handler, Progress, Rotation, Run, Stopped }
+import rotation {
+  Calendar, Cutover, Handler, Progress, RefusedProgress, RepeatedHandler, Rotation, Run, Stopped,
+}
 import tasks
 import time { Date }
 import ../samples { moment, zone_named }
 
 // What outlives a restart: the progress that was saved, and a record of the calls and the reports.
-shared port Office = Records { call, note, saved, take_calls, take_reports }
+shared port Office = Records { call, note, saved, cut_back, take_calls, take_reports }
 
 type Records { calls: List<Text> = [], reports: Int = 0, progress: Map<Text, Progress> = Map() }
 
@@ -19,6 +21,8 @@ fn Records.note(edit self, run: Run) {
 }
 
 fn Records.saved(self) -> Map<Text, Progress> { @progress }
+
+fn Records.cut_back(edit self, handler: Str, day: Date) { @progress[handler].cut_back_before(day) }
 
 fn Records.take_calls(edit self) -> List<Text> { replace(edit @calls, []) }
 
@@ -68,10 +72,91 @@ fn run_through(day: Int, rotation: Rotation = election(), names: [Str] = ["previ
   _ = start(rotation, local("{day}T00:00:00"), 1h, names)
 }
 
-test "closing a day before one that's been published is refused" {
+// Returns the refusal, which has to come before any wait, call or report.
+fn refusal(rotation: Rotation, now: Moment, names: [Str] = ["preview"]) -> RefusedProgress {
+  calls = start(rotation, now, forever, names) catch RefusedProgress(refused) {
+    expect Office.take_calls().is_empty() and Office.take_reports() == 0 and Clock.now() == now
+    return refused
+  }
+
+  panic("the start was accepted, and made the calls {calls}")
+}
+
+fn differs(day: Int, handler: Str = "preview") -> RefusedProgress {
+  RefusedProgress { handler, run_again_from: october(day) }
+}
+
+test "closing a day before one that's been published is refused, until that's cut back" {
   run_through(21)
-  expect start(election([20]), local("21T06:00:00")) fails _
-  expect Office.take_calls().is_empty() and Office.take_reports() == 0
+  expect refusal(election([20]), local("21T06:00:00"), ["new", "preview"]) == differs(21)
+
+  Office.cut_back("preview", october(21))
+  expect start(election([20]), local("21T06:00:00"), 1h) == ["21 06:00 preview 21 #2 BCA"]
+  expect start(election([20]), local("21T07:00:00"))
+    == ["22 00:00 preview 22 #3 CAB", "23 00:00 preview 23 #4 ABC"]
+}
+
+test "reopening a past day or changing the base order is refused" {
+  run_through(21, election([20]))
+  expect refusal(election(), local("21T12:00:00")) == differs(20)
+  expect refusal(election([20], ["A", "C", "B"]), local("21T12:00:00")) == differs(19)
+}
+
+test "a day that never ran is refused, though the latest ballot is right" {
+  run_through(22, election([20]))
+  expect refusal(election([21]), local("22T12:00:00")) == differs(20)
+}
+
+test "a new number is refused, though the date and the order are the same" {
+  run_through(22)
+  expect refusal(election([19, 20, 21]), local("22T12:00:00")) == differs(22)
+}
+
+test "closing the latest days after their runs is accepted" {
+  run_through(21)
+  expect start(election([20, 21]), local("21T20:00:00"))
+    == ["22 00:00 preview 22 #2 BCA", "23 00:00 preview 23 #3 CAB"]
+  expect start(election([20, 21]), local("23T12:00:00")).is_empty()
+
+  // It did succeed for those two, so if they're reopened, only the days after them are wrong.
+  expect refusal(election(), local("23T12:00:00")) == differs(22)
+}
+
+test "closing a day after the latest saved one is accepted" {
+  run_through(21)
+  expect start(election([22]), local("21T20:00:00")) == ["23 00:00 preview 23 #4 ABC"]
+}
+
+test "an earlier election's progress skips nothing, and doesn't spoil what's saved after it" {
+  calendar = Calendar {
+    first: Date { year: 2024, month: 10, day: 31 },
+    last: Date { year: 2024, month: 11, day: 4 },
+  }
+
+  earlier = Rotation.new(["X", "Y"], calendar, zone_named("America/Chicago"))
+  expect start(earlier, moment("2024-11-05T00:00:00Z")).size == 5
+  expect start(election(), local("12T09:00:00"), 24h * 9)
+    == ["19 00:00 preview 19 #1 ABC", "20 00:00 preview 20 #2 BCA", "21 00:00 preview 21 #3 CAB"]
+
+  expect start(election(), local("21T12:00:00"))
+    == ["22 00:00 preview 22 #4 ABC", "23 00:00 preview 23 #5 BCA"]
+}
+
+test "the first wrong handler in the list is named, and other names' progress is ignored" {
+  run_through(21, election(), ["gone", "log"])
+  run_through(21, election([20]), ["sites"])
+  now = local("21T12:00:00")
+  expect refusal(election([19]), now, ["new", "sites", "log"]) == differs(20, "sites")
+  expect refusal(election([20]), now, ["sites", "log"]) == differs(21, "log")
+  expect refusal(election([20]), now, ["log", "gone"]) == differs(21, "log")
+  expect start(election([20]), now, 1h, ["sites"]).is_empty()
+}
+
+test "a repeated name is refused before any progress is" {
+  run_through(21)
+  expect start(election([20]), local("21T12:00:00"), 1h, [
+    "preview", "log", "log",
+  ]) fails RepeatedHandler { name: "log" }
 }
 
 // Up to four of the five days are closed, so there's always an open one.
@@ -94,7 +179,7 @@ test "however the schedule changes, a start that's accepted leaves no ballot unp
   var published = List<Text>()
   for (time, schedule) in starts.sorted_by(each => each.0) {
     rotation = schedule.rotation()
-    calls = start(rotation, clock_at(time), 1h) catch _ { continue }
+    calls = start(rotation, clock_at(time), 1h) catch RefusedProgress(_) { continue }
     published.append(calls)
     for cutover in rotation.cutovers.filter(cutover => cutover.at <= clock_at(time)) {
       expect published.any(call => call.ends_with(ballot(cutover)))
