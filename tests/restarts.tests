@@ -186,3 +186,8 @@ test "however the schedule changes, a start that's accepted leaves no ballot unp
     }
   }
 }
+
+test "progress from a rehearsal with the clock set ahead is refused" {
+  run_through(23)
+  expect refusal(election(), local("12T09:00:00")).run_again_from == october(19)
+}
