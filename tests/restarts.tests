@@ -191,3 +191,19 @@ test "progress from a rehearsal with the clock set ahead is refused" {
   run_through(23)
   expect refusal(election(), local("12T09:00:00")).run_again_from == october(19)
 }
+
+test "whatever the clock has done, a start that's accepted runs at each midnight to come" (
+  earlier_starts: List<(HalfDays, Schedule)>,
+  time: HalfDays,
+  schedule: Schedule,
+) {
+  for (then, planned) in earlier_starts {
+    _ = start(planned.rotation(), clock_at(then), 1h) catch RefusedProgress(_) { continue }
+  }
+
+  rotation = schedule.rotation()
+  calls = start(rotation, clock_at(time)) catch RefusedProgress(_) { return }
+  for cutover in rotation.cutovers_after(clock_at(time)) {
+    expect calls.has("{cutover.date.day} 00:00 preview {ballot(cutover)}")
+  }
+}
