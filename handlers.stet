@@ -62,8 +62,8 @@ pub RepeatedHandler is Shown {
 // canceled, and this fails in the same way. A cancel gives `report` 5 s to finish.
 //
 // To carry on after a restart, have `report` save the progress of each run that succeeded, and pass
-// each handler's latest in `saved`, by its name. Progress that doesn't fit is refused before any
-// handler runs.
+// each handler's latest in `saved`, by its name. Progress that doesn't fit the schedule or the
+// clock is refused before any handler runs.
 pub fn Rotation.run_handlers<E: Copy>(
   self,
   handlers: scope fn() -> List<Handler>,
@@ -143,9 +143,10 @@ fn run_all<E: Copy>(
     fail RepeatedHandler { name }
   }
 
+  now = Clock.now()
   for handler in handlers {
     progress = saved.get(handler.name) else continue
-    if rotation.refusal(handler.name, progress) is some(refusal) { fail refusal }
+    if rotation.refusal(handler.name, progress, now) is some(refusal) { fail refusal }
   }
 
   tasks.each_index(handlers.size, index => {

@@ -32,6 +32,7 @@ pub type Rotation {
   pub readonly cutovers: List<Cutover>,
 }
   claim is_valid_order(@base_order)
+  claim @cutovers.size > 0
 
   // Each open day has one cutover, and no other day has any.
   claim @cutovers.map(cutover => cutover.date) == @calendar.open_days()

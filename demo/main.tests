@@ -1,6 +1,6 @@
 import system { FakeDisk, FakeLog, FakeStdout }
 import tasks
-import ../samples { progress_of }
+import ../samples { abc, progress_of }
 
 with Fs, Disk, FileInfo, FileControl = FakeDisk.new(), Log = FakeLog.new()
 
@@ -72,6 +72,11 @@ test "a saved date, or damaged progress, is refused before any handler runs" {
   damaged: Text = each("2024-11-04", "2024-11", "", good[..good.size / 2])
   expect_to_refuse(damaged, "the saved progress of log can't be read")
   expect load_progress() fails DamagedProgress { handler: "log" }
+}
+
+test "progress from another schedule is refused, with the day to run again from" {
+  other = progress_of(abc("America/Chicago", "2024-10-31", "2024-11-04").cutovers)
+  expect_to_refuse("{other}", "log has to run again from 2024-10-31")
 }
 
 test "a line that can't be written isn't saved as logged" {

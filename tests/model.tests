@@ -2,7 +2,7 @@
 // and beyond. Each action signs its calls itself, so they can't be credited to another handler.
 
 import clock { FakeClock }
-import rotation { Calendar, Cutover, Handler, Outcome, Progress, Rotation, Run }
+import rotation { Calendar, Cutover, Handler, Outcome, Progress, RefusedProgress, Rotation, Run }
 import tasks
 import ../samples { day, moment, progress_of, zone_named }
 
@@ -99,7 +99,15 @@ fn timetable(plan: Plan, cutovers: [Cutover], start: Moment) -> History {
   history
 }
 
-fn expect_timetable(rotation: Rotation, plans: [Plan]) {
+fn run_plans(rotation: Rotation, names: [Text], plans: [Plan], saved: Map<Text, Progress>) {
+  rotation.run_handlers(
+    () => List.filled_by(plans.size, n => handler_for(names[n], plans[n])),
+    run => Office.note(run, rotation.cutovers.size),
+    saved,
+  )
+}
+
+fn expect_timetable(rotation: Rotation, take plans: List<Plan>) {
   names = List.filled_by(plans.size, n => "handler {n}")
   var saved = Map<Text, Progress>()
   for n, plan in plans {
@@ -108,12 +116,19 @@ fn expect_timetable(rotation: Rotation, plans: [Plan]) {
     }
   }
 
+  // Each handler that's ahead of the clock is refused in turn, until it's cut back.
   start = Clock.now()
-  expect rotation.run_handlers(
-    () => List.filled_by(plans.size, n => handler_for(names[n], plans[n])),
-    run => Office.note(run, rotation.cutovers.size),
-    saved,
-  ) succeeds
+  begun = rotation.cutovers.count(cutover => cutover.at <= start)
+  for n in 0..plans.size {
+    if plans[n].saved_day <= begun { continue }
+    plans[n].saved_day = max(0, begun - 1)
+    run_again_from = rotation.cutovers[plans[n].saved_day].date
+    refusal = RefusedProgress { handler: names[n], run_again_from, reason: :ahead_of_clock }
+    expect run_plans(rotation, names, plans, saved) fails RefusedProgress(refusal)
+    saved[names[n]].cut_back_before(run_again_from)
+  }
+
+  expect run_plans(rotation, names, plans, saved) succeeds
 
   for n, plan in plans {
     expect Office.history(names[n]) == timetable(plan, rotation.cutovers, start)
@@ -122,6 +137,7 @@ fn expect_timetable(rotation: Rotation, plans: [Plan]) {
 
 test "a dozen handlers each keep to their own timetable for 45 days" {
   expect election().cutovers.size == 45
+  Clock.ms = election().cutovers[3].at.ms()
   expect_timetable(
     election(),
     List.filled_by(12, n => Plan {
@@ -157,8 +173,10 @@ test "a run can take longer than the election" {
 }
 
 test "with no handlers, or none that owes a run, it returns at once" {
+  last_midnight = election().cutovers[44].at
+  Clock.ms = last_midnight.ms()
   expect_timetable(election(), List.filled(each(0, 5), Plan { saved_day: 45 }))
-  expect Clock.now() == eve
+  expect Clock.now() == last_midnight
 }
 
 // Long outages and long runs are tested above, and would make each of these cases slow.

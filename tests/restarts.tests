@@ -6,7 +6,7 @@ import rotation {
 }
 import tasks
 import time { Date }
-import ../samples { moment, zone_named }
+import ../samples { abc, moment, zone_named }
 
 // What outlives a restart: the progress that was saved, and a record of the calls and the reports.
 shared port Office = Records { call, note, saved, cut_back, take_calls, take_reports }
@@ -83,8 +83,14 @@ fn refusal(rotation: Rotation, now: Moment, names: [Str] = ["preview"]) -> Refus
 }
 
 fn differs(day: Int, handler: Str = "preview") -> RefusedProgress {
-  RefusedProgress { handler, run_again_from: october(day) }
+  RefusedProgress { handler, run_again_from: october(day), reason: :schedule_differs }
 }
+
+fn ahead(day: Int) -> RefusedProgress {
+  RefusedProgress { ..differs(day), reason: :ahead_of_clock }
+}
+
+fn both(day: Int) -> RefusedProgress { RefusedProgress { ..differs(day), reason: :both } }
 
 test "closing a day before one that's been published is refused, until that's cut back" {
   run_through(21)
@@ -189,7 +195,53 @@ test "however the schedule changes, a start that's accepted leaves no ballot unp
 
 test "progress from a rehearsal with the clock set ahead is refused" {
   run_through(23)
-  expect refusal(election(), local("12T09:00:00")).run_again_from == october(19)
+  expect refusal(election(), local("12T09:00:00")) == ahead(19)
+  expect refusal(election(), local("21T09:00:00")) == ahead(21)
+
+  Office.cut_back("preview", october(21))
+  expect start(election(), local("21T09:00:00"))
+    == ["21 09:00 preview 21 #3 CAB", "22 00:00 preview 22 #4 ABC", "23 00:00 preview 23 #5 BCA"]
+}
+
+test "progress that's wrong in both ways is refused with the earlier day" {
+  run_through(23)
+  expect refusal(election([20]), local("22T09:00:00")) == both(21)
+  expect refusal(election([22]), local("20T09:00:00")) == both(20)
+}
+
+test "a saved day has begun at its midnight, and not before" {
+  run_through(21)
+  expect refusal(election(), local("20T23:59:59.999")) == ahead(20)
+  expect start(election(), local("21T00:00:00"))[0] == "22 00:00 preview 22 #4 ABC"
+}
+
+test "a saved day that's now closed has to have begun too" {
+  run_through(23)
+  expect refusal(election([22, 23]), local("22T23:59:59.999")) == ahead(21)
+  expect start(election([22, 23]), local("23T00:00:00")).is_empty()
+}
+
+test "a saved day stays begun when the clocks fall back into yesterday" {
+  rotation = abc("America/St_Johns", "2010-11-06", "2010-11-08")
+  expect start(rotation, moment("2010-11-07T00:00:00-02:30"), 1s).size == 2
+  expect refusal(rotation, moment("2010-11-06T23:30:00-02:30")).run_again_from.day == 6
+
+  yesterday_again = moment("2010-11-06T23:30:00-03:30")
+  expect start(rotation, yesterday_again).size == 1
+  expect refusal(rotation, yesterday_again).run_again_from.day == 7
+}
+
+test "progress that ends before the first open day is accepted, even ahead of the clock" {
+  run_through(20)
+  expect start(election([19, 20]), local("12T09:00:00"))
+    == ["21 00:00 preview 21 #1 ABC", "22 00:00 preview 22 #2 BCA", "23 00:00 preview 23 #3 CAB"]
+}
+
+test "a refusal's text gives the handler, the day and the reason" {
+  opening = "preview has to run again from 2026-10-21, because its saved progress"
+  expect "{differs(21)}" == "{opening} differs from the schedule"
+  expect "{ahead(21)}" == "{opening} is ahead of the clock"
+  expect "{both(21)}" == "{opening} differs from the schedule and is ahead of the clock"
 }
 
 test "whatever the clock has done, a start that's accepted runs at each midnight to come" (
