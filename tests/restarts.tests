@@ -1,15 +1,17 @@
 // Restarts the handlers from their saved progress, with another schedule or another clock.
 
 import clock { FakeClock }
+import io
 import rotation {
   Calendar, Cutover, Handler, Progress, RefusedProgress, RepeatedHandler, Rotation, Run, Stopped,
 }
+import system { FakeDisk }
 import tasks
 import time { Date }
 import ../samples { abc, moment, zone_named }
 
 // What outlives a restart: the progress that was saved, and a record of the calls and the reports.
-shared port Office = Records { call, note, saved, cut_back, take_calls, take_reports }
+shared port Office = Records { call, note, save, saved, cut_back, take_calls, take_reports }
 
 type Records { calls: List<Text> = [], reports: Int = 0, progress: Map<Text, Progress> = Map() }
 
@@ -17,8 +19,10 @@ fn Records.call(edit self, call: Str) { @calls.push(call) }
 
 fn Records.note(edit self, run: Run) {
   @reports += 1
-  if run.outcome is :succeeded { @progress[run.handler] = run.progress }
+  if run.outcome is :succeeded { @save(run.handler, run.progress) }
 }
+
+fn Records.save(edit self, handler: Str, progress: Progress) { @progress[handler] = progress }
 
 fn Records.saved(self) -> Map<Text, Progress> { @progress }
 
@@ -165,6 +169,17 @@ test "a repeated name is refused before any progress is" {
   ]) fails RepeatedHandler { name: "log" }
 }
 
+test "progress goes through a file, whatever the candidates' names hold"
+    with Fs, Disk, FileInfo, FileControl = FakeDisk.new() {
+  rotation = election([], ["Smith, Jr.", `"Bo" Núñez`, "Line\nBreak"])
+  run_through(21, rotation)
+  io.save("preview", "{Office.saved()["preview"]}")
+
+  Office.save("preview", Progress.parse(io.read("preview")) else panic("it was just saved"))
+  expect start(rotation, local("21T12:00:00")).map(call => call.first_bytes(22))
+    == ["22 00:00 preview 22 #4", "23 00:00 preview 23 #5"]
+}
+
 // Up to four of the five days are closed, so there's always an open one.
 type Day = Int where 19 <= it <= 23
 type Closures = List<Day> where it.size <= 4
@@ -257,5 +272,50 @@ test "whatever the clock has done, a start that's accepted runs at each midnight
   calls = start(rotation, clock_at(time)) catch RefusedProgress(_) { return }
   for cutover in rotation.cutovers_after(clock_at(time)) {
     expect calls.has("{cutover.date.day} 00:00 preview {ballot(cutover)}")
+  }
+}
+
+// The rules for refusing, worked out from a plain list of the cutovers that have been run.
+fn expected_refusal(ran: [Cutover], cutovers: [Cutover], now: Moment) -> RefusedProgress? {
+  latest_day = try ran.map(cutover => cutover.date.day).max()
+  if latest_day < cutovers[0].date.day { return none }
+
+  today = 18 + (now - local("18T00:00:00")).seconds() / 86_400
+  days = cutovers.map(cutover => cutover.date.day)
+  missed = cutovers.filter(cutover => not ran.has(cutover)).map(cutover => cutover.date.day)
+  first_missed = missed.filter(day => day <= latest_day).min()
+  latest_begun = days.filter(day => day <= today).max() else days[0]
+  match (first_missed, latest_day > today) {
+    (none, false) => none
+    (none, true) => ahead(latest_begun)
+    (some(day), false) => differs(day)
+    (some(day), true) => both(min(day, latest_begun))
+  }
+}
+
+data Restart { time: HalfDays, schedule: Schedule, is_cut_back_if_refused: Bool }
+
+test "any restarts are refused and run just as a plain list says" (restarts: List<Restart>) {
+  var ran = List<Cutover>()
+  for restart in restarts {
+    rotation = restart.schedule.rotation()
+    now = clock_at(restart.time)
+    var owed = rotation.cutovers.filter(cutover => ran.all(done => done.date < cutover.date))
+    if expected_refusal(ran, rotation.cutovers, now) is some(refused) {
+      expect refusal(rotation, now) == refused
+      if not restart.is_cut_back_if_refused { continue }
+
+      Office.cut_back("preview", refused.run_again_from)
+      ran.retain(cutover => cutover.date < refused.run_again_from)
+      owed = rotation.cutovers.filter(cutover => cutover.date >= refused.run_again_from)
+    }
+
+    hour = rotation.zone.format("%d %H:%M", now)
+    due = owed.filter(cutover => cutover.at <= now)
+    expect start(rotation, now, 1h) == due.map(cutover => "{hour} preview {ballot(cutover)}")
+    ran.extend(due)
+
+    // The same schedule is accepted again, and nothing is repeated.
+    expect start(rotation, now + 1h, 1h).is_empty()
   }
 }
