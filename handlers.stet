@@ -104,13 +104,20 @@ pub fn Rotation.run_handlers<E: Copy>(
     run.outcome is not :succeeded or has_succeeded(run.handler, run.cutover)
   }
 
+  // Nothing is run or reported unless all of the progress has been accepted.
+  claim before Handler.act(_, _, _) { Rotation.first_refusal returned none }
+  claim before tell(_, _) { Rotation.first_refusal returned none }
+
   // Each step down is the only way to an action, so no run escapes the claims below.
   claim never uses Handler.act except [run_in_order]
   claim run_all.calls.size <= 1
 
   // It never gives up by itself.
   claim if fails {
-    first_repeat returned some(_) or tell failed _ or was_interrupted()
+    first_repeat returned some(_)
+      or Rotation.first_refusal returned some(_)
+      or tell failed _
+      or was_interrupted()
   }
 
   runs.keeping(() => run_all(self, handlers(), saved, report))
@@ -133,21 +140,32 @@ fn run_all<E: Copy>(
   // None has a second task, which would repeat its runs.
   claim if succeeds { run_in_order.calls.size == handlers.size }
 
-  // Handlers are refused only for sharing a name, and the other claims can tell them apart by it.
+  // Handlers are refused only for sharing a name or for their progress. The other claims can tell
+  // them apart by their names.
   spec has_own_names = has_no_repeats(handlers.map(handler => handler.name))
 
   claim if succeeds { has_own_names }
-  claim if fails and has_own_names { tell failed _ or was_interrupted() }
-
-  if first_repeat(handlers.map(handler => handler.name)) is some(name) {
-    fail RepeatedHandler { name }
+  claim if fails and has_own_names {
+    Rotation.first_refusal returned some(_) or tell failed _ or was_interrupted()
   }
 
-  now = Clock.now()
-  for handler in handlers {
-    progress = saved.get(handler.name) else continue
-    if rotation.refusal(handler.name, progress, now) is some(refusal) { fail refusal }
+  // Every handler's progress is checked against this schedule and the clock, after their names.
+  claim if has_own_names { Rotation.first_refusal.calls.size == 1 }
+  claim before Rotation.first_refusal(schedule, checked, given, now) {
+    has_own_names
+      and identical(schedule, rotation)
+      and checked == handlers.map(handler => handler.name)
+      and identical(given, saved)
+      and last read_clock returned now
   }
+
+  claim every Rotation.first_refusal(_, _, _, _) returned found {
+    if found is some(refusal) { fails RefusedProgress(refusal) }
+  }
+
+  names = handlers.map(handler => handler.name)
+  if first_repeat(names) is some(name) { fail RepeatedHandler { name } }
+  if rotation.first_refusal(names, saved, read_clock()) is some(refusal) { fail refusal }
 
   tasks.each_index(handlers.size, index => {
     handler = handlers[index]
@@ -180,11 +198,25 @@ fn run_in_order<E>(rotation: Rotation, handler: Handler, saved: Progress?, repor
       and every run_until_success(_, earlier) returned _ { earlier.date < cutover.date }
   }
 
+  // A report's progress is what was saved, plus the cutovers so far that have succeeded.
+  claim before tell(_, run) {
+    any index, cutover in rotation.cutovers {
+      cutover == run.cutover
+        and is_advanced(
+          run.progress,
+          saved,
+          rotation.cutovers[..if run.outcome is :succeeded { index + 1 } else { index }],
+        )
+    }
+  }
+
   var progress = saved else Progress.new()
   for position, cutover in rotation.cutovers {
     invariant every run_until_success(_, earlier) returned _ {
       position > 0 and earlier.date <= rotation.cutovers[position - 1].date
     }
+
+    invariant is_advanced(progress, saved, rotation.cutovers[..position])
 
     if progress.has(cutover) { continue }
     run_until_success(handler, cutover, edit progress, report)
@@ -216,6 +248,16 @@ fn run_until_success<E>(
       and run.attempt == tell.calls.size + 1
       and last run_once returned outcome
       and run.outcome == outcome
+  }
+
+  // The progress only gains this cutover, and only once it has succeeded.
+  claim if succeeds { is_advanced(progress, old progress, [cutover]) }
+  claim before tell(_, run) {
+    if run.outcome is :succeeded {
+      is_advanced(run.progress, old progress, [cutover])
+    } else {
+      identical(run.progress, old progress)
+    }
   }
 
   // The last run before a stop is reported too, unless it was cut short.
@@ -285,12 +327,15 @@ fn Handler.act(self, name: Str, cutover: Cutover) fails Failure {
   @action(cutover)
 }
 
-// Claims can't name the calls of a parameter or of the tasks library, so they name these instead.
-// Keep each to a single call, since only tests would notice anything more.
+// Claims can't name the calls of a parameter or of the tasks library, and one about Clock.now would
+// cover the actions' calls too. So they name these instead. Keep each to a single call, since only
+// tests would notice anything more.
 
 fn tell<E>(report: fn(Run) fails E, run: Run) fails E { report(run) }
 
 fn pause(delay: Duration) -> tasks.WaitEnd { tasks.sleep(delay) }
+
+fn read_clock() -> Moment { Clock.now() }
 
 fn is_canceled() -> Bool { tasks.is_canceled() }
 
@@ -331,4 +376,17 @@ spec fn was_interrupted() -> Bool {
 // Whether an earlier process already ran the handler for this date, number and order.
 spec fn is_done(cutover: Cutover, saved: Progress?) -> Bool {
   saved is some(progress) and progress.has(cutover)
+}
+
+// Whether `progress` has these cutovers, and is the same as `saved` for every other day.
+pub spec fn is_advanced(progress: Progress, saved: Progress?, cutovers: [Cutover]) -> Bool {
+  (every cutover in cutovers { progress.has(cutover) })
+    and (every day: Date {
+      (any cutover in cutovers { cutover.date == day })
+        or progress.has_day(day) == (saved is some(before) and before.has_day(day))
+    })
+    and every other: Cutover {
+      (any cutover in cutovers { cutover.date == other.date })
+        or progress.has(other) == is_done(other, saved)
+    }
 }

@@ -20,7 +20,11 @@ Progress is Equal
 data Ballot is Json { open_day: Int, order: List<Text> }
 
 // The progress of a handler that has never run.
-pub fn Progress.new() -> Progress { Progress { ballots: Frozen.of(Map()) } }
+pub fn Progress.new() -> Progress {
+  claim every day: Date { not result.has_day(day) }
+
+  Progress { ballots: Frozen.of(Map()) }
+}
 
 // Whether the handler has succeeded for a cutover with this date, open-day number and order.
 pub fn Progress.has(self, cutover: Cutover) -> Bool {
@@ -29,15 +33,43 @@ pub fn Progress.has(self, cutover: Cutover) -> Bool {
     and ballot.order == cutover.order
 }
 
+// Whether the handler has succeeded for this day, with any number and order.
+pub spec fn Progress.has_day(self, day: Date) -> Bool { @ballots.has(day) }
+
 // Returns the latest day that the handler has succeeded for, if there is one.
-pub fn Progress.latest_day(self) -> Date? { @ballots.keys().max() }
+pub fn Progress.latest_day(self) -> Date? {
+  claim if result is some(latest) { @has_day(latest) }
+  claim every day: Date {
+    if @has_day(day) { result is some(latest) and day <= latest }
+  }
+
+  @ballots.keys().max()
+}
 
 // Forgets `day` and every later one, so that the handler runs for them again.
 pub fn Progress.cut_back_before(edit self, day: Date) {
+  claim every date: Date { @has_day(date) == ((old self).has_day(date) and date < day) }
+  claim every cutover: Cutover {
+    @has(cutover) == ((old self).has(cutover) and cutover.date < day)
+  }
+
   @ballots = Frozen.of(@ballots.filter((date, _) => date < day))
 }
 
 internal fn Progress.add(edit self, cutover: Cutover) {
+  claim every day: Date {
+    @has_day(day) == ((old self).has_day(day) or day == cutover.date)
+  }
+
+  claim every other: Cutover {
+    @has(other)
+      == if other.date == cutover.date {
+        other.open_day == cutover.open_day and other.order == cutover.order
+      } else {
+        (old self).has(other)
+      }
+  }
+
   ballot = Ballot { open_day: cutover.open_day, order: cutover.order }
   @ballots.edit_value(ballots => ballots[cutover.date] = ballot)
 }

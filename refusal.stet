@@ -20,7 +20,37 @@ pub RefusedProgress is Shown {
   }
 }
 
+// Returns the refusal of the first handler that has one.
+fn Rotation.first_refusal(
+  self,
+  names: [Text],
+  saved: Map<Text, Progress>,
+  now: Moment,
+) -> RefusedProgress? {
+  claim (result is none) == every name in names { @accepts(saved.get(name), now) }
+  claim if result is some(refusal) {
+    any index, name in names {
+      refusal.handler == name
+        and saved.get(name) is some(progress)
+        and @is_true_refusal(refusal, progress, now)
+        and every earlier in names[..index] { @accepts(saved.get(earlier), now) }
+    }
+  }
+
+  for name in names {
+    progress = saved.get(name) else continue
+    if @refusal(name, progress, now) is some(refusal) { return refusal }
+  }
+
+  none
+}
+
 fn Rotation.refusal(self, handler: Str, progress: Progress, now: Moment) -> RefusedProgress? {
+  claim (result is none) == @accepts(progress, now)
+  claim if result is some(refusal) {
+    refusal.handler == handler and @is_true_refusal(refusal, progress, now)
+  }
+
   latest_day = try progress.latest_day()
   first_day = @cutovers[0].date
   if latest_day < first_day { return none }
@@ -28,8 +58,10 @@ fn Rotation.refusal(self, handler: Str, progress: Progress, now: Moment) -> Refu
   missed = @cutovers.first_where(each => each.date <= latest_day and not progress.has(each))
 
   // This compares instants and not local dates, since the clocks may fall back across midnight.
-  if @zone.start_of_day(latest_day) <= now {
-    return RefusedProgress { handler, run_again_from: (try missed).date, reason: :schedule_differs }
+  // No schedule reaches the year 9999, where a day's start can't be trusted.
+  if latest_day.year < 9999 and @zone.start_of_day(latest_day) <= now {
+    cutover = missed else return none
+    return RefusedProgress { handler, run_again_from: cutover.date, reason: :schedule_differs }
   }
 
   latest_begun = @latest_cutover(now)?.date else first_day
@@ -38,4 +70,59 @@ fn Rotation.refusal(self, handler: Str, progress: Progress, now: Moment) -> Refu
   } else {
     RefusedProgress { handler, run_again_from: latest_begun, reason: :ahead_of_clock }
   }
+}
+
+// The claims above are written in terms of these definitions.
+
+pub spec fn Rotation.accepts(self, saved: Progress?, now: Moment) -> Bool {
+  progress = saved else return true
+  not @differs_from(progress) and not is_ahead(progress, self, now)
+}
+
+spec fn Rotation.differs_from(self, progress: Progress) -> Bool {
+  any cutover in @cutovers { is_missed(cutover, progress) }
+}
+
+// Whether the progress has gone past this cutover without succeeding for it.
+spec fn is_missed(cutover: Cutover, progress: Progress) -> Bool {
+  not progress.has(cutover) and any day: Date { progress.has_day(day) and cutover.date <= day }
+}
+
+// Whether the progress reaches the first open day, and has a day that hasn't begun.
+spec fn is_ahead(progress: Progress, rotation: Rotation, now: Moment) -> Bool {
+  any day: Date {
+    progress.has_day(day)
+      and rotation.cutovers[0].date <= day
+      and not has_begun(day, now, rotation.zone)
+  }
+}
+
+// Whether the zone's clocks have ever shown this day, or a later one.
+pub spec fn has_begun(day: Date, now: Moment, zone: Zone) -> Bool {
+  day.year < 9999 and any shown: Moment { shown <= now and zone.to_local(shown).date >= day }
+}
+
+// Whether the refusal's reason is the whole truth, and its day is the first that has to run again.
+pub spec fn Rotation.is_true_refusal(
+  self,
+  refusal: RefusedProgress,
+  progress: Progress,
+  now: Moment,
+) -> Bool {
+  (refusal.reason is not :ahead_of_clock) == @differs_from(progress)
+    and (refusal.reason is not :schedule_differs) == is_ahead(progress, self, now)
+    and any index, cutover in @cutovers {
+      cutover.date == refusal.run_again_from
+        and @has_to_run_again(index, progress, now)
+        and every earlier in 0..index { not @has_to_run_again(earlier, progress, now) }
+    }
+}
+
+// That's so of a cutover that was missed. If the progress is ahead of the clock, it's also so of
+// the latest cutover that has come, and of those that haven't.
+spec fn Rotation.has_to_run_again(self, index: Int, progress: Progress, now: Moment) -> Bool {
+  0 <= index < @cutovers.size
+    and (is_missed(@cutovers[index], progress)
+      or (is_ahead(progress, self, now)
+        and every later in index + 1..@cutovers.size { now < @cutovers[later].at }))
 }

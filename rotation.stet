@@ -45,6 +45,7 @@ pub type Rotation {
   }
 
   claim every cutover in @cutovers { is_first_instant(cutover.at, cutover.date, @zone) }
+  claim every cutover in @cutovers { 1 <= cutover.date.year <= 9998 }
 
   // They're in order, and no two share an instant, so each order is in force for a while.
   claim every later in 0..@cutovers.size {
