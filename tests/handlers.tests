@@ -156,6 +156,22 @@ test "a run that reaches a time limit of its own is retried" {
   expect orders("sites") == ["ABC", "ABC", "BCA", "CAB"]
 }
 
+// This is the README's example. The work returns normally when its wait is cut short.
+test "an action that's cut short by its own limit is reported and retried" {
+  election().run_handlers(
+    () => [
+      Handler.new("sites", cutover => {
+        hang = if Office.call("sites", cutover, Clock.now()) == 1 { forever } else { 1s }
+        :whole(_) = tasks.within(30s, () => tasks.sleep(hang)) else fail NoAnswer {}
+      }),
+    ],
+    Office.note,
+  )
+
+  expect Office.calls("sites")[..2] == [("ABC", saturday), ("ABC", saturday + 31s)]
+  expect Office.runs().map(run => run.outcome is :succeeded) == [false, true, true, true]
+}
+
 test "a handler's name and its failure are reported as they are" {
   name = each("", " Sites ", "Añasco/".repeat(500))
   problem = Problem.repeated_candidate("Núñez\n".repeat(500))
