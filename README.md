@@ -43,13 +43,52 @@ That program saves nothing, so each start runs the handler from the first day ag
 | `cutovers_after(moment)` | Lists the ones that are still to come. |
 | `latest_cutover(moment)` | Returns the last one that has passed, if any has. |
 | `Handler.new(name, action)` | Makes a handler, whose action may wait, use ports and fail. Call it inside the function that you pass to `run_handlers`. |
-| `run_handlers(handlers, report, done_through)` | Runs every handler for every cutover, and returns after the last. It calls `report` after each run. If its task is canceled first, it fails with `Stopped`. |
+| `run_handlers(handlers, report, saved)` | Runs every handler for every cutover, and returns after the last. It calls `report` after each run. If its task is canceled first, it fails with `Stopped`. |
+| `"{run.progress}"` | Gives what the handler has succeeded for, as one line of text to save. |
+| `Progress.parse(text)` | Loads that, or returns none if it's damaged. A date that an earlier version saved counts as damaged. |
+| `progress.cut_back_before(day)` | Forgets that day and the later ones, so that the handler runs for them again. |
 
-- **Make handlers safe to repeat.** A run that fails or panics is retried until it succeeds, and the next start repeats one that was cut short by a stop, or wasn't saved before a crash. Each handler has its own task, so one that's failing or waiting holds up only itself. A run has no time limit, so put one on any call that could hang.
+- **Make handlers safe to repeat.** A run that fails or panics is retried until it succeeds, and the next start repeats one that was cut short by a stop, or wasn't saved before a crash. Each handler has its own task, so one that's failing or waiting holds up only itself.
+- **Put a limit on any wait that could hang,** since a run has none. This action fails after 30 s, and so is retried. It needs `import tasks`.
+  ```stet
+  Handler.new("sites", cutover => {
+    :whole(_) = tasks.within(30s, () => notify_sites(cutover)) else fail NoAnswer {}
+  })
+  ```
 - **Have an action fail if its work wasn't done.** One that returns counts as a success, and isn't retried. So log with `io.write_stdout`, since `Console.print` can lose a line without failing.
 - **In a long computation,** call `tasks.yield_now()` often. The handlers share one thread, so the others can't run until you do.
-- **To survive a restart,** have `report` save the date of each run that succeeded, and pass each handler's latest in `done_through`. If `report` fails, `run_handlers` stops and fails in the same way. A stop gives `report` 5 s to finish, and only then interrupts it.
-- **To add an emergency closure,** stop the handlers, make a new Rotation with that day closed, and run them again with their saved dates. Do it before the next open day's cutover. After that, the closure changes an order that they've already published, so first move their saved dates back to before the closed day.
+- **To survive a restart,** have `report` save `run.progress` after each run that succeeded, and pass each handler's latest in `saved`, by its name. If `report` fails, `run_handlers` stops and fails in the same way. A stop gives `report` 5 s to finish, and only then interrupts it.
+- **To add an emergency closure,** stop the handlers, make a new Rotation with that day closed, and run them again with their saved progress. If that changes a ballot that they've already published, the start is refused.
+
+## When a start is refused
+Before any handler runs, `run_handlers` fails with `RefusedProgress { handler, run_again_from, reason }` if a handler's progress is wrong:
+
+| `reason` | What's wrong | `run_again_from` |
+|-|-|-|
+| `:schedule_differs` | The schedule has a cutover, on or before the latest saved day, that the handler hasn't succeeded for with the same date, open-day number and order. | The first such cutover's day |
+| `:ahead_of_clock` | The latest saved day hasn't begun in the schedule's zone, and isn't before the first open day. | The latest open day that has begun, or else the first open day |
+| `:both` | Both of those. | The earlier of the two |
+
+First check the schedule and the clock, since the mistake may be there. If they're right, cut that handler's progress back, save it, and start again. The handler then runs from that day on. A refusal names one handler, so the next start may name another.
+
+```stet
+var saved = load_progress()
+mayor.run_handlers(handlers, record, saved) catch RefusedProgress(refusal) {
+  // Someone has to say that the schedule and the clock are right, as with a flag.
+  if is_approved {
+    edit progress = saved[refusal.handler]
+    progress.cut_back_before(refusal.run_again_from)
+    io.save("{folder}/progress/{refusal.handler}", "{progress}")
+  }
+
+  fail refusal
+}
+```
+
+- **A clock that's set back across midnight** blocks a restart until that midnight comes again, if a handler has already run for it.
+- **Progress that was saved ahead of time can't be noticed once its last day has begun.** So delete what a rehearsal saved.
+- **Closing the latest days after their runs is accepted,** and runs nothing. What was published for them stays on show until the next cutover.
+- **Damaged progress can't be cut back.** Delete it, and the handler runs from the first day.
 
 ## What's proved
 These rely on what Stet's time, zone and task libraries promise.
@@ -62,22 +101,29 @@ These rely on what Stet's time, zone and task libraries promise.
 - `latest_cutover` and `cutovers_after` split the schedule exactly at the moment that they're given.
 
 **The handlers,** for any number of handlers, days and retries
-- If `run_handlers` returns, the handlers' names differ, each has succeeded for every cutover after its saved date, and each of those successes has been reported.
-- A handler doesn't start on a cutover until it has succeeded for all the earlier ones after its saved date, and has waited for that cutover's time. Within one call of `run_handlers`, it never repeats a run that succeeded, or goes back to an earlier day.
+- If `run_handlers` returns, the handlers' names differ, each has succeeded for every cutover that its saved progress doesn't have, and each of those successes has been reported.
+- A handler doesn't start on a cutover until it has succeeded for all the earlier ones that its saved progress doesn't have, and has waited for that cutover's time. It never repeats a run that's saved or has succeeded, or goes back to an earlier day.
 - Each run that isn't cut short is reported once, before that handler's next, with its handler's name, its cutover and its attempt. It's only reported as a success, a failure or a panic if that's how it ended.
-- Retries never give up. `run_handlers` only fails if a name is repeated, `report` fails, or it meets a cancel or a deadline. The pause before a retry is a minute at most.
+- Retries never give up. `run_handlers` only fails if a name is repeated, progress is refused, `report` fails, or it meets a cancel or a deadline. The pause before a retry is a minute at most.
+
+**Saved progress**
+- A handler only skips a cutover that its progress has with the same date, number and order, and whose time had come at the start.
+- A start is refused in just the cases in the table above, with the first such handler in the list, and the right day and reason. Nothing has been run or reported by then.
+- Cutting back to before the refusal's day clears it, and leaves just that day and the later ones to run.
+- A report's progress is what was saved, plus the cutovers that have succeeded since. A restart accepts it, if the schedule is the same and the clock hasn't gone back.
 
 No index or sum in the package's own code can go out of range, apart from the 64-bit count of attempts.
 
 ### Where the proofs stop
 - **At your action.** They follow a handler as far as `Handler.act`, and "succeeded" means that this returned. That it calls the action which you registered, and passes on its failure, is only tested.
 - **At your list of handlers.** One line takes the list from your function and hands it on. That it hands on all of it is proved for actions that use no ports. For others that line is only tested, and the proofs are about the list that it hands on.
-- **At `report` and the task library.** One-line helpers call `report`, sleep, catch a panic, and look for a cancel. The proofs are about the calls of those helpers, and what's in them is only tested. It's also only tested that your `report` is handed down to them unchanged, that a stop lets it finish, and that the package sets no deadline of its own.
+- **At `report` and the task library.** One-line helpers call `report`, read the clock, sleep, catch a panic, and look for a cancel. The proofs are about the calls of those helpers, and what's in them is only tested. It's also only tested that your `report` is handed down to them unchanged, that a stop lets it finish, and that the package sets no deadline of its own.
 - **At time passing.** Nothing proves that a wait or a run ever ends, or that a run starts promptly. It's only tested that the package waits for nothing but cutovers and those pauses.
 
 ## What's only tested
 - That each action gets the right calls at the right times, and `report` the right runs. They're compared with a timetable, for up to 2,000 handlers, ten years of open days, an outage of 69 days and a run of 83 days.
-- The exact delays between retries, the text of a failure, and how panics, cancels and jumps of the clock are handled.
+- The exact delays between retries, the text of a failure or a refusal, and how panics, cancels and jumps of the clock are handled.
 - That handlers don't hold each other up, and carry on correctly after a crash or a stop. One script also waits for a midnight on the real clock.
+- That progress reads back from its text, and that damage is refused. The text has a CRC-32, which catches accidents and not forgery.
 - Real zones' clock changes. The results are only as current as the zone that you pass in.
 - The demo.
