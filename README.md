@@ -102,7 +102,7 @@ These rely on what Stet's time, zone and task libraries promise.
 
 **The handlers,** for any number of handlers, days and retries
 - If `run_handlers` returns, the handlers' names differ, each has succeeded for every cutover that its saved progress doesn't have, and each of those successes has been reported.
-- A handler doesn't start on a cutover until it has succeeded for all the earlier ones that its saved progress doesn't have, and has waited for that cutover's time. It never repeats a run that's saved or has succeeded, or goes back to an earlier day.
+- A handler doesn't start on a cutover until it has succeeded for all the earlier ones that its saved progress doesn't have, and has waited for that cutover's time. It never repeats a saved run, or one that succeeded in the same call of `run_handlers`, or goes back to a day before either.
 - Each run that isn't cut short is reported once, before that handler's next, with its handler's name, its cutover and its attempt. It's only reported as a success, a failure or a panic if that's how it ended.
 - Retries never give up. `run_handlers` only fails if a name is repeated, progress is refused, `report` fails, or it meets a cancel or a deadline. The pause before a retry is a minute at most.
 
@@ -123,7 +123,7 @@ No index or sum in the package's own code can go out of range, apart from the 64
 ## What's only tested
 - That each action gets the right calls at the right times, and `report` the right runs. They're compared with a timetable, for up to 2,000 handlers, ten years of open days, an outage of 69 days and a run of 83 days.
 - The exact delays between retries, the text of a failure or a refusal, and how panics, cancels and jumps of the clock are handled.
-- That handlers don't hold each other up, and carry on correctly after a crash or a stop. One script also waits for a midnight on the real clock.
+- That handlers don't hold each other up, and carry on correctly after a crash or a stop. One script also waits for a midnight on the real clock, and another restarts after 2,025 years of open days.
 - That progress reads back from its text, and that damage is refused. The text has a CRC-32, which catches accidents and not forgery.
 - Real zones' clock changes. The results are only as current as the zone that you pass in.
 - The demo.
