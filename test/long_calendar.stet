@@ -5,7 +5,7 @@ import rotation { Calendar, Handler, Progress, Rotation, Run }
 import time { Date }
 import zone { Zone }
 
-shared port Office = Records { note, saved, count }
+shared port Office = Records { call, note, saved, count }
 
 default Office = Records {}
 
@@ -13,8 +13,9 @@ type Records { text: Text = "", runs: Int = 0 }
 
 const last_day = Date { year: 2025, month: 12, day: 31 }
 
+fn Records.call(edit self) { @runs += 1 }
+
 fn Records.note(edit self, run: Run) {
-  @runs += 1
   if run.cutover.date == last_day { @text = "{run.progress}" }
 }
 
@@ -25,11 +26,11 @@ fn Records.count(self) -> Int { @runs }
 fn main() {
   calendar = Calendar { first: Date { year: 1, month: 1, day: 1 }, last: last_day }
   rotation = Rotation.new(["A", "B", "C"], calendar, Zone.new_utc())
-  rotation.run_handlers(() => [Handler.new("log", _ => {})], Office.note)
+  rotation.run_handlers(() => [Handler.new("log", _ => Office.call())], Office.note)
 
   progress = Progress.parse(Office.saved()) else panic("the progress didn't read back")
   saved: Map<Text, Progress> = Map.of_pairs([("log", progress)])
-  rotation.run_handlers(() => [Handler.new("log", _ => {})], Office.note, saved)
+  rotation.run_handlers(() => [Handler.new("log", _ => Office.call())], Office.note, saved)
   if Office.count() != 739_616 {
     panic("there were {Office.count()} runs, and not one each day")
   }
