@@ -10,17 +10,25 @@ None.
 4. Each open day has exactly one cutover, at its first local instant, whatever the clocks do. No shift is skipped, repeated or undone.
 5. Every handler runs for every cutover, in date order, and never early.
 6. A failed run is retried until it succeeds, before that handler runs for any later cutover.
-7. A handler only skips a cutover that its progress shows it succeeded for, with that same date, number and order.
+7. A handler only skips a cutover that its progress shows it succeeded for, with that same date, number and order, or whole ballot. A run for one contest never counts as a run for a whole ballot, or the reverse.
 8. A refused start runs no handler and reports nothing.
 9. Restarting with an unchanged schedule, and a clock that hasn't gone back, is never refused, and repeats no saved run.
 10. Cutting a handler's progress back to before a refusal's day clears that refusal, and the handler then runs from that day on.
 11. Damaged progress, or a date that an earlier version saved, is refused and never misread.
+12. On a whole ballot, each contest's names are in the order that they'd have that day if it stood alone, and its fixed lines follow them as given. The contests keep their order, and no ballot mixes two days' orders.
+13. Every rule here about one contest's cutovers, retries and restarts holds for a whole ballot too.
+14. A program that rotates one contest builds unchanged and gives the same answers, and the progress that it has saved still loads.
 
 ## Other rules
 - The first name goes to the bottom, and the rest move up: ABC, BCA, CAB.
 - A cutover is the midnight that starts an open day. That includes the first, whose order is the base order. A closed day has none, and no handler runs for it.
 - The base order is in force before the first open day. After that it's the latest open day's order, even on a closed day or after the last.
 - A base order is refused if it's empty or has a name twice. Names are compared exactly, so two candidates who share one need labels that differ.
+- A whole ballot is refused if it has no contests. So is a contest that has an earlier one's title, has no lines, or has a rotating name twice or also among its fixed lines. Those are checked in that order, a contest at a time, and the calendar last.
+- If a contest repeats several names, the problem gives the first line, from the top, that repeats a rotating name.
+- Fixed lines may repeat, and a name may be in several contests. Titles and lines are compared exactly, and may be empty texts.
+- Contests that are taken from a ballot by title come once each, in ballot order. The first unknown title is refused.
+- Two whole ballots are the same if they have the same titles in the same order, each with the same lines in the same order. Whether a line is fixed doesn't matter.
 - A calendar is refused if it has no open day, or has one outside the years 1 to 9998, where the time zone library's guarantees end.
 - An open day that the zone skips altogether, as Samoa skipped 2011-12-30, is refused. The office has to list it as closed.
 - Closures may be repeated or out of order, and those outside the period are ignored.
@@ -31,6 +39,7 @@ None.
 - A run that's cut short by a cancel or a deadline doesn't count as done. It isn't reported either, though one that then panics may be reported as a panic.
 - Handlers' names have to differ, since their progress is saved by name.
 - A repeated handler name is refused before any progress is. If several handlers' progress is wrong, the first in the list is named. Progress under a name that no handler has is ignored.
+- A whole ballot's refusal lists titles from the first cutover at which the schedule differs, even if the clock makes the day to run again from an earlier one. The contests that are new or changed come first, in ballot order, and then those that are gone, in their old order. The list is empty if the handler published no whole ballot for that date.
 - Progress that ends before the first open day is always accepted, even if it's ahead of the clock.
 - A day has begun from its first instant, even if the clocks then fall back. The latest saved day has to have begun, even if it's now closed.
 - Progress keeps a day that's closed after its run, so reopening it with the same number and order doesn't repeat that run. It also keeps an earlier election's days.
