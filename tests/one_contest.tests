@@ -1,0 +1,56 @@
+// What a program that rotates one contest may already have written. A new field or case would stop
+// it building, even a field with a default, so nothing here uses `..` or `else`.
+
+import rotation { Cutover, Handler, Problem, Progress, RefusedProgress, Rotation, Run, is_advanced }
+import ../samples { abc, day, moment }
+
+fn changes(problem: Problem) -> Str {
+  match problem {
+    :no_candidates | :repeated_candidate(_) => "the base order"
+    :no_open_days | :year_out_of_range(_) | :date_skipped_by_zone(_) => "the calendar"
+  }
+}
+
+// Its claims may use the package's definitions.
+pub spec fn is_trusted(
+  rotation: Rotation,
+  progress: Progress,
+  refusal: RefusedProgress,
+  now: Moment,
+) -> Bool {
+  rotation.accepts(progress, now)
+    and not rotation.is_true_refusal(refusal, progress, now)
+    and is_advanced(progress, none, rotation.cutovers)
+}
+
+test "a problem and a refusal can be taken apart in full" {
+  expect changes(:no_open_days) == "the calendar"
+
+  refusal = RefusedProgress { handler: "log", run_again_from: day("2020-10-19"), reason: :both }
+  RefusedProgress { handler, run_again_from: _, reason: _ } = refusal
+  expect handler == "log"
+}
+
+test "a cutover and a run can be built, taken apart and printed" {
+  at = moment("2020-10-19T00:00:00Z")
+  cutover = Cutover { open_day: 1, date: day("2020-10-19"), at, order: ["A"] }
+  Cutover { open_day: _, date: _, at: _, order } = cutover
+  expect order == ["A"]
+
+  run = Run { handler: "log", cutover, attempt: 1, outcome: :succeeded, progress: Progress.new() }
+  Run { handler: _, cutover: _, attempt: _, outcome: _, progress } = run
+  expect not progress.has(cutover)
+  expect "{run}"
+    == `Run { handler: "log", cutover: Cutover { open_day: 1, date: 2020-10-19, `
+      + `at: 2020-10-19T00:00:00.000Z, order: ["A"] }, attempt: 1, outcome: succeeded, `
+      + `progress: d73df29a {"ballots":{}} }`
+}
+
+fn check(run: Run) { expect run.cutover.order.size == 3 }
+
+test "a handler's type doesn't have to be written" {
+  Rotation.run_handlers(abc("UTC", "2020-10-19", "2020-10-20"), () => {
+    handler = Handler.new("log", cutover => { _ = cutover.order })
+    [handler]
+  }, check)
+}
