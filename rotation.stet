@@ -7,7 +7,7 @@ must be proved
 // A panic here would stop every handler, or leave a polling site without an order.
 must only panic explicitly
 
-part handlers, refusal
+part ballot, handlers, refusal
 
 import time { Date }
 import zone { Zone }

@@ -3,7 +3,7 @@
 import time
 import tzdata
 import zone { Zone }
-import ./rotation { Calendar, Cutover, Progress, Rotation }
+import ./rotation { Ballot, Calendar, Contest, Cutover, Progress, Rotation }
 
 pub fn day(text: Str) -> time.Date { time.Date.parse(text) else panic("not a date: {text}") }
 
@@ -22,4 +22,20 @@ pub fn progress_of(cutovers: [Cutover]) -> Progress {
   var progress = Progress.new()
   for cutover in cutovers { progress.add(cutover) }
   progress
+}
+
+pub fn mayor() -> Contest {
+  Contest { title: "Mayor", base_order: ["A", "B", "C"], fixed_lines: ["Write-in"] }
+}
+
+pub fn council() -> Contest {
+  Contest { title: "Council", base_order: ["D", "E"], fixed_lines: ["Write-in", "Write-in"] }
+}
+
+pub fn measure() -> Contest { Contest { title: "Measure 1", fixed_lines: ["Yes", "No"] } }
+
+pub fn three_contests() -> List<Contest> { [mayor(), council(), measure()] }
+
+pub fn ballot_text(ballot: Ballot) -> Text {
+  ballot.contests.map(contest => "{contest.title}: {contest.lines.join(" ")}").join("; ")
 }
