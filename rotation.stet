@@ -1,4 +1,5 @@
-// Rotates the order of candidates on each open day of early voting.
+// Rotates the order of candidates on each open day of early voting. This file has one contest's
+// schedule, and ballot_rotation.stet has a whole ballot's.
 
 pub module
 
@@ -7,7 +8,7 @@ must be proved
 // A panic here would stop every handler, or leave a polling site without an order.
 must only panic explicitly
 
-part ballot, handlers, refusal
+part ballot, ballot_rotation, handlers, refusal, schedule
 
 import time { Date }
 import zone { Zone }
@@ -125,15 +126,6 @@ pub fn Rotation.cutovers_after(self, moment: Moment) -> [Cutover] {
   claim result == @cutovers.filter(cutover => cutover.at > moment)
 
   @cutovers[@count_until(moment)..]
-}
-
-// This compares instants and not local dates, because a clock that falls back just after midnight
-// shows yesterday's date again, and that mustn't bring back yesterday's order.
-fn Rotation.count_until(self, moment: Moment) -> Size {
-  claim result == @cutovers.count(cutover => cutover.at <= moment)
-  claim every index, cutover in @cutovers { (index < result) == (cutover.at <= moment) }
-
-  @cutovers.partition_point(cutover => cutover.at <= moment)
 }
 
 fn first_repeat(names: [Text]) -> Text? {

@@ -3,7 +3,7 @@
 import time
 import tzdata
 import zone { Zone }
-import ./rotation { Ballot, Calendar, Contest, Cutover, Progress, Rotation }
+import ./rotation { Ballot, BallotRotation, Calendar, Contest, Cutover, Progress, Rotation }
 
 pub fn day(text: Str) -> time.Date { time.Date.parse(text) else panic("not a date: {text}") }
 
@@ -38,4 +38,13 @@ pub fn three_contests() -> List<Contest> { [mayor(), council(), measure()] }
 
 pub fn ballot_text(ballot: Ballot) -> Text {
   ballot.contests.map(contest => "{contest.title}: {contest.lines.join(" ")}").join("; ")
+}
+
+// From October 29 to November 2, 2026, when the clocks fall back on November 1.
+pub fn whole_ballot(
+  contests: List<Contest> = three_contests(),
+  closed: [Str] = ["2026-10-31"],
+) -> BallotRotation {
+  calendar = Calendar { first: day("2026-10-29"), last: day("2026-11-02"), closed: closed.map(day) }
+  BallotRotation.new(contests, calendar, zone_named("America/Chicago"))
 }
