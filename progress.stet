@@ -3,7 +3,7 @@
 import crc
 import json { Json }
 import time { Date }
-import ./rotation { Cutover }
+import ./rotation { Ballot, BallotCutover, Cutover, DayStart }
 
 // The cutovers that one handler has succeeded for. Save it as "{progress}", which is one line of
 // text, and load that with `Progress.parse`.
@@ -11,13 +11,15 @@ import ./rotation { Cutover }
 // It keeps the days that have since been closed, since they may be reopened.
 pub type Progress {
   // Every Run has a copy, so without sharing, a long calendar would take quadratic time.
-  ballots: Frozen<Map<Date, Ballot>>,
+  ballots: Frozen<Map<Date, Published>>,
 }
 
 Progress is Equal
 
-// A cutover's instant is left out, so that new rules for the zone don't undo any progress.
-data Ballot is Json { open_day: Int, order: List<Text> }
+// One contest's `order`, or else an empty one and a whole `ballot`. That's shared, since each save
+// would otherwise copy every earlier day's. A cutover's instant is left out, so that new rules for
+// the zone don't undo any progress.
+internal data Published is Json { open_day: Int, order: List<Text>, ballot: Frozen<Ballot>? = none }
 
 // The progress of a handler that has never run.
 pub fn Progress.new() -> Progress {
@@ -26,11 +28,10 @@ pub fn Progress.new() -> Progress {
   Progress { ballots: Frozen.of(Map()) }
 }
 
-// Whether the handler has succeeded for a cutover with this date, open-day number and order.
-pub fn Progress.has(self, cutover: Cutover) -> Bool {
-  @ballots.get(cutover.date) is some(ballot)
-    and ballot.open_day == cutover.open_day
-    and ballot.order == cutover.order
+// Whether the handler has succeeded for a cutover with this date and open-day number, and this
+// order or whole ballot.
+pub fn Progress.has<C: DayStart>(self, cutover: C) -> Bool {
+  @ballots.get(cutover.date()) is some(published) and cutover.is_published_as(published)
 }
 
 // Whether the handler has succeeded for this day, with any number and order.
@@ -53,25 +54,38 @@ pub fn Progress.cut_back_before(edit self, day: Date) {
     @has(cutover) == ((old self).has(cutover) and cutover.date < day)
   }
 
+  claim every cutover: BallotCutover {
+    @has(cutover) == ((old self).has(cutover) and cutover.date < day)
+  }
+
   @ballots = Frozen.of(@ballots.filter((date, _) => date < day))
 }
 
-internal fn Progress.add(edit self, cutover: Cutover) {
+internal fn Progress.add<C: DayStart>(edit self, cutover: C) {
   claim every day: Date {
-    @has_day(day) == ((old self).has_day(day) or day == cutover.date)
+    @has_day(day) == ((old self).has_day(day) or day == cutover.date())
   }
 
+  // On that day it now has just this cutover, and none of the other kind.
   claim every other: Cutover {
     @has(other)
-      == if other.date == cutover.date {
-        other.open_day == cutover.open_day and other.order == cutover.order
+      == if other.date == cutover.date() {
+        other.published() == cutover.published()
       } else {
         (old self).has(other)
       }
   }
 
-  ballot = Ballot { open_day: cutover.open_day, order: cutover.order }
-  @ballots.edit_value(ballots => ballots[cutover.date] = ballot)
+  claim every other: BallotCutover {
+    @has(other)
+      == if other.date == cutover.date() {
+        other.published() == cutover.published()
+      } else {
+        (old self).has(other)
+      }
+  }
+
+  @ballots.edit_value(ballots => ballots[cutover.date()] = cutover.published())
 }
 
 // Reads what "{progress}" gave. It returns none for anything else, such as a text that's damaged.
@@ -91,7 +105,7 @@ pub Progress is Shown, FromText {
   fn read(text: Str) -> Progress? { Progress.parse(text) }
 }
 
-data Saved { ballots: Map<Date, Ballot> }
+data Saved { ballots: Map<Date, Published> }
 
 Saved is Json { is_saved = true }
 

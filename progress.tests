@@ -1,4 +1,4 @@
-import ./samples { abc, day, progress_of }
+import ./samples { abc, day, mayor, progress_of, whole_ballot }
 
 // The 19th, the 21st and the 22nd.
 fn cutovers() -> List<Cutover> {
@@ -68,4 +68,55 @@ test "a text with any byte changed or lost is refused" {
       expect Progress.parse(damaged) is none
     }
   }
+}
+
+test "progress has a whole ballot only with the same date, number, titles and lines" {
+  first = whole_ballot().cutovers[0]
+  progress = progress_of([first])
+  expect progress.has(BallotCutover { ..first, at: first.at + 1h })
+  expect not progress.has(BallotCutover { ..first, date: day("2026-10-30") })
+  expect not progress.has(BallotCutover { ..first, open_day: 7 })
+
+  var contests = copy first.ballot.contests
+  match each(0..5) {
+    0 => contests.swap(0, 1)
+    1 => contests.truncate(2)
+    2 => contests[2].title = "Measure 2"
+    3 => contests[2].lines.reverse()
+    else => contests[1].lines.truncate(3)
+  }
+
+  expect not progress.has(BallotCutover { ..first, ballot: Ballot { contests } })
+}
+
+test "one contest's run never counts for a whole ballot, or the reverse" (
+  one: Cutover,
+  ballot: Ballot,
+) {
+  whole = BallotCutover { open_day: one.open_day, date: one.date, at: one.at, ballot }
+  var progress = progress_of([one])
+  expect not progress.has(whole)
+
+  progress.add(whole)
+  expect progress.has(whole) and not progress.has(one)
+}
+
+// The checksum is from Python's zlib.
+const saved_whole = `dc228ced {"ballots":{"2026-10-29":{"open_day":1,"order":[],`
+  + `"ballot":{"contests":[{"title":"Mayor","lines":["A","B","C","Write-in"]}]}}}}`
+
+test "a whole ballot's progress is saved with each title and line" {
+  progress = progress_of(whole_ballot([mayor()]).cutovers[..1])
+  expect "{progress}" == saved_whole
+  expect Progress.parse(saved_whole) == progress
+}
+
+test "a whole ballot's progress is one line that reads back, whatever it holds" (
+  earlier: List<Cutover>,
+  any: List<BallotCutover>,
+) {
+  var progress = progress_of(earlier)
+  for cutover in any { progress.add(cutover) }
+  expect Progress.parse("{progress}") == progress
+  expect not "{progress}".has('\n')
 }

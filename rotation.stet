@@ -14,7 +14,7 @@ import time { Date }
 import zone { Zone }
 import ./calendar
 import ./order { is_rotated, rotated }
-import ./progress
+import ./progress { Published }
 
 pub type Calendar = calendar.Calendar
 pub type Progress = progress.Progress

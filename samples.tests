@@ -3,7 +3,7 @@
 import time
 import tzdata
 import zone { Zone }
-import ./rotation { Ballot, BallotRotation, Calendar, Contest, Cutover, Progress, Rotation }
+import ./rotation { Ballot, BallotRotation, Calendar, Contest, DayStart, Progress, Rotation }
 
 pub fn day(text: Str) -> time.Date { time.Date.parse(text) else panic("not a date: {text}") }
 
@@ -18,7 +18,7 @@ pub fn abc(zone_name: Str, first: Str, last: Str, closed: [Str] = []) -> Rotatio
 }
 
 // The progress of a handler that has succeeded for just these.
-pub fn progress_of(cutovers: [Cutover]) -> Progress {
+pub fn progress_of(cutovers: [any DayStart]) -> Progress {
   var progress = Progress.new()
   for cutover in cutovers { progress.add(cutover) }
   progress

@@ -11,7 +11,16 @@ trait Schedule {
 }
 
 // A Cutover or a BallotCutover.
-trait DayStart: Copy + Equal + Owned { at(self) -> Moment }
+internal trait DayStart: Copy + Equal + Owned {
+  date(self) -> Date
+  at(self) -> Moment
+
+  // What a handler's progress keeps, once it has succeeded for this cutover.
+  published(self) -> Published
+
+  // Whether that's what was kept, which is checked without a copy.
+  is_published_as(self, published: Published) -> Bool
+}
 
 Rotation is Schedule {
   fn cutovers(self) -> [Cutover] { @cutovers }
@@ -21,12 +30,27 @@ BallotRotation is Schedule {
   fn cutovers(self) -> [BallotCutover] { @cutovers }
 }
 
-Cutover is DayStart {
+pub Cutover is DayStart {
+  fn date(self) -> Date { @date }
   fn at(self) -> Moment { @at }
+  fn published(self) -> Published { Published { open_day: @open_day, order: @order } }
+
+  fn is_published_as(self, published: Published) -> Bool {
+    published.open_day == @open_day and published.order == @order and published.ballot is none
+  }
 }
 
-BallotCutover is DayStart {
+pub BallotCutover is DayStart {
+  fn date(self) -> Date { @date }
   fn at(self) -> Moment { @at }
+
+  fn published(self) -> Published {
+    Published { open_day: @open_day, order: [], ballot: Frozen.of(@ballot) }
+  }
+
+  fn is_published_as(self, published: Published) -> Bool {
+    published.open_day == @open_day and published.ballot is some(ballot) and ballot.value == @ballot
+  }
 }
 
 // This compares instants and not local dates, because a clock that falls back just after midnight
