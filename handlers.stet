@@ -11,13 +11,13 @@ const first_retry_delay = 1s
 const longest_retry_delay = 1m
 
 // Something to do at each cutover, such as regenerating the ballot previews.
-pub type Handler { pub readonly name: Text, action: later fn(Cutover) fails Failure }
+pub type Handler<C = Cutover> { pub readonly name: Text, action: later fn(C) fails Failure }
 
 type Failure { reason: Text }
 
 // `action` may use ports, wait, and fail with anything that can be shown. It can run more than once
 // for a cutover, so it should be safe to repeat.
-pub fn Handler.new<E: Shown>(name: Str, action: concurrent fn(Cutover) fails E) -> Handler {
+pub fn Handler.new<C, E: Shown>(name: Str, action: concurrent fn(C) fails E) -> Handler<C> {
   from action
 
   claim result.name == name
@@ -27,7 +27,13 @@ pub fn Handler.new<E: Shown>(name: Str, action: concurrent fn(Cutover) fails E) 
 
 // One run of a handler that has ended. `attempt` counts from 1 at each cutover. `progress` is all
 // that the handler has succeeded for, including this run if it did.
-pub data Run { handler: Text, cutover: Cutover, attempt: Int, outcome: Outcome, progress: Progress }
+pub data Run<C = Cutover> {
+  handler: Text,
+  cutover: C,
+  attempt: Int,
+  outcome: Outcome,
+  progress: Progress,
+}
 
 pub type Outcome = succeeded | failed(Text) | panicked
 
@@ -79,17 +85,17 @@ pub fn Rotation.run_handlers<E: Copy>(
   }
 
   claim if succeeds {
-    any run_all(rotation, _, given) returned _ {
+    any run_all<Rotation>(rotation, _, given) returned _ {
       rotation.cutovers == @cutovers and identical(given, saved)
     }
   }
 
   // An action only gets a cutover that it owes, after the earlier ones, and never early.
-  claim before Handler.act(_, name, cutover) {
+  claim before Handler<Cutover>.act(_, name, cutover) {
     @cutovers.has(cutover) and not is_done(cutover, saved.get(name))
   }
 
-  claim before Handler.act(_, name, cutover) {
+  claim before Handler<Cutover>.act(_, name, cutover) {
     every earlier in @cutovers {
       earlier.date >= cutover.date
         or is_done(earlier, saved.get(name))
@@ -97,16 +103,16 @@ pub fn Rotation.run_handlers<E: Copy>(
     }
   }
 
-  claim before Handler.act(_, _, cutover) { clock.sleep_until(cutover.at) returned :woke }
+  claim before Handler<Cutover>.act(_, _, cutover) { clock.sleep_until(cutover.at) returned :woke }
 
   // A restart skips what was reported as done, so a false report would lose a run.
-  claim before tell(_, run) {
+  claim before tell<Cutover>(_, run) {
     run.outcome is not :succeeded or has_succeeded(run.handler, run.cutover)
   }
 
   // Nothing is run or reported unless all of the progress has been accepted.
-  claim before Handler.act(_, _, _) { Rotation.first_refusal returned none }
-  claim before tell(_, _) { Rotation.first_refusal returned none }
+  claim before Handler.act(_, _, _) { Schedule.first_refusal returned none }
+  claim before tell(_, _) { Schedule.first_refusal returned none }
 
   // Each step down is the only way to an action, so no run escapes the claims below.
   claim never uses Handler.act except [run_in_order]
@@ -115,7 +121,7 @@ pub fn Rotation.run_handlers<E: Copy>(
   // It never gives up by itself.
   claim if fails {
     first_repeat returned some(_)
-      or Rotation.first_refusal returned some(_)
+      or Schedule.first_refusal returned some(_)
       or tell failed _
       or was_interrupted()
   }
@@ -124,16 +130,16 @@ pub fn Rotation.run_handlers<E: Copy>(
 }
 
 // Each handler has a task of its own, so one that's failing or waiting doesn't hold up the others.
-fn run_all<E: Copy>(
-  rotation: Rotation,
-  handlers: [Handler],
+fn run_all<S: Schedule, E: Copy>(
+  rotation: S,
+  handlers: [Handler<S.Cutover>],
   saved: Map<Text, Progress>,
-  report: concurrent fn(Run) fails E,
+  report: concurrent fn(Run<S.Cutover>) fails E,
 ) fails E | RepeatedHandler | RefusedProgress | Stopped {
   // Every handler succeeds for every cutover that it owes.
   claim if succeeds {
     every handler in handlers {
-      is_finished(handler.name, rotation.cutovers, saved.get(handler.name))
+      is_finished(handler.name, rotation.cutovers(), saved.get(handler.name))
     }
   }
 
@@ -146,12 +152,12 @@ fn run_all<E: Copy>(
 
   claim if succeeds { has_own_names }
   claim if fails and has_own_names {
-    Rotation.first_refusal returned some(_) or tell failed _ or was_interrupted()
+    Schedule.first_refusal returned some(_) or tell failed _ or was_interrupted()
   }
 
   // Every handler's progress is checked against this schedule and the clock, after their names.
-  claim if has_own_names { Rotation.first_refusal.calls.size == 1 }
-  claim before Rotation.first_refusal(schedule, checked, given, now) {
+  claim if has_own_names { Schedule.first_refusal.calls.size == 1 }
+  claim before Schedule.first_refusal<S>(schedule, checked, given, now) {
     has_own_names
       and identical(schedule, rotation)
       and checked == handlers.map(handler => handler.name)
@@ -159,7 +165,7 @@ fn run_all<E: Copy>(
       and last read_clock returned now
   }
 
-  claim every Rotation.first_refusal(_, _, _, _) returned found {
+  claim every Schedule.first_refusal(_, _, _, _) returned found {
     if found is some(refusal) { fails RefusedProgress(refusal) }
   }
 
@@ -173,9 +179,13 @@ fn run_all<E: Copy>(
   })
 }
 
-fn run_in_order<E>(rotation: Rotation, handler: Handler, saved: Progress?, report: fn(Run) fails E)
-    fails E | Stopped {
-  claim if succeeds { is_finished(handler.name, rotation.cutovers, saved) }
+fn run_in_order<S: Schedule, E>(
+  rotation: S,
+  handler: Handler<S.Cutover>,
+  saved: Progress?,
+  report: fn(Run<S.Cutover>) fails E,
+) fails E | Stopped {
+  claim if succeeds { is_finished(handler.name, rotation.cutovers(), saved) }
   claim if fails { tell failed _ or was_interrupted() }
   claim never uses Handler.act except [run_until_success]
 
@@ -183,65 +193,67 @@ fn run_in_order<E>(rotation: Rotation, handler: Handler, saved: Progress?, repor
   claim before Handler.act(_, name, _) { name == handler.name }
 
   // No cutover's runs start until this handler has succeeded for each earlier one.
-  claim before run_until_success(_, cutover) {
-    every earlier in rotation.cutovers {
-      if earlier.date < cutover.date {
+  claim before run_until_success<S.Cutover>(_, cutover) {
+    every earlier in rotation.cutovers() {
+      if earlier.date() < cutover.date() {
         is_done(earlier, saved) or is_settled(handler.name, earlier)
       }
     }
   }
 
   // Only what's owed is run, and an old order never follows a newer one.
-  claim before run_until_success(_, cutover) {
-    rotation.cutovers.has(cutover)
+  claim before run_until_success<S.Cutover>(_, cutover) {
+    rotation.cutovers().has(cutover)
       and not is_done(cutover, saved)
-      and every run_until_success(_, earlier) returned _ { earlier.date < cutover.date }
+      and every run_until_success<S.Cutover>(_, earlier) returned _ {
+        earlier.date() < cutover.date()
+      }
   }
 
   // A report's progress is what was saved, plus the cutovers so far that have succeeded.
-  claim before tell(_, run) {
-    any index, cutover in rotation.cutovers {
+  claim before tell<S.Cutover>(_, run) {
+    any index, cutover in rotation.cutovers() {
       cutover == run.cutover
         and is_advanced(
           run.progress,
           saved,
-          rotation.cutovers[..if run.outcome is :succeeded { index + 1 } else { index }],
+          rotation.cutovers()[..if run.outcome is :succeeded { index + 1 } else { index }],
         )
     }
   }
 
   var progress = saved else Progress.new()
-  for position, cutover in rotation.cutovers {
-    invariant every run_until_success(_, earlier) returned _ {
-      position > 0 and earlier.date <= rotation.cutovers[position - 1].date
+  for position, cutover in rotation.cutovers() {
+    invariant every run_until_success<S.Cutover>(_, earlier) returned _ {
+      position > 0 and earlier.date() <= rotation.cutovers()[position - 1].date()
     }
 
-    invariant is_advanced(progress, saved, rotation.cutovers[..position])
+    invariant is_advanced(progress, saved, rotation.cutovers()[..position])
 
     if progress.has(cutover) { continue }
     run_until_success(handler, cutover, edit progress, report)
   }
 }
 
-fn run_until_success<E>(
-  handler: Handler,
-  cutover: Cutover,
+fn run_until_success<C: DayStart, E>(
+  handler: Handler<C>,
+  cutover: C,
   edit progress: Progress,
-  report: fn(Run) fails E,
+  report: fn(Run<C>) fails E,
 ) fails E | Stopped {
   claim if succeeds { is_settled(handler.name, cutover) }
   claim never uses Handler.act except [run_once]
 
   // No run is early, or follows one that succeeded.
-  claim before run_once(_, given) {
+  claim before run_once<C>(_, given) {
     given == cutover
-      and last clock.sleep_until(cutover.at) returned :woke
+      and last clock.sleep_until(cutover.at()) returned :woke
       and not run_once returned :succeeded
   }
 
   // Each run is reported once, as it was, before the next one starts.
   claim before run_once(_, _) { tell.calls.size == run_once.calls.size }
-  claim before tell(_, run) {
+  claim before tell<C>(_, run) {
     run.handler == handler.name
       and run.cutover == cutover
       and run.attempt == run_once.calls.size
@@ -252,7 +264,7 @@ fn run_until_success<E>(
 
   // The progress only gains this cutover, and only once it has succeeded.
   claim if succeeds { is_advanced(progress, old progress, [cutover]) }
-  claim before tell(_, run) {
+  claim before tell<C>(_, run) {
     if run.outcome is :succeeded {
       is_advanced(run.progress, old progress, [cutover])
     } else {
@@ -274,7 +286,7 @@ fn run_until_success<E>(
   var attempt = 1
   loop {
     // A retry waits for the cutover too, in case the clock has been set back.
-    :woke = clock.sleep_until(cutover.at) else fail Stopped {}
+    :woke = clock.sleep_until(cutover.at()) else fail Stopped {}
     outcome = run_once(handler, cutover)
     if outcome is :succeeded { progress.add(cutover) }
 
@@ -289,7 +301,7 @@ fn run_until_success<E>(
   }
 }
 
-fn run_once(handler: Handler, cutover: Cutover) -> Outcome fails Stopped {
+fn run_once<C: DayStart>(handler: Handler<C>, cutover: C) -> Outcome fails Stopped {
   // The outcome is what happened. A false success would lose a run, and a false failure repeat one.
   claim if succeeds and result is :succeeded { has_succeeded(handler.name, cutover) }
   claim if succeeds and result is :failed(_) { Handler.act failed _ }
@@ -308,7 +320,7 @@ fn run_once(handler: Handler, cutover: Cutover) -> Outcome fails Stopped {
   outcome
 }
 
-fn outcome_of(handler: Handler, cutover: Cutover) -> Outcome {
+fn outcome_of<C: DayStart>(handler: Handler<C>, cutover: C) -> Outcome {
   act_isolated(handler, cutover) catch e {
     return match e {
       Failure(failure) => :failed(failure.reason)
@@ -321,7 +333,7 @@ fn outcome_of(handler: Handler, cutover: Cutover) -> Outcome {
 
 // Claims can name the calls of a method, but not those of a stored function, so only tests show
 // that this calls the action. Nor can they read a Handler in a call, so its name is passed too.
-fn Handler.act(self, name: Str, cutover: Cutover) fails Failure {
+fn Handler.act(self, name: Str, cutover: C) fails Failure {
   proved require name == @name
 
   @action(cutover)
@@ -331,7 +343,7 @@ fn Handler.act(self, name: Str, cutover: Cutover) fails Failure {
 // cover the actions' calls too. So they name these instead. Keep each to a single call, since only
 // tests would notice anything more.
 
-fn tell<E>(report: fn(Run) fails E, run: Run) fails E { report(run) }
+fn tell<C, E>(report: fn(Run<C>) fails E, run: Run<C>) fails E { report(run) }
 
 fn pause(delay: Duration) -> tasks.WaitEnd { tasks.sleep(delay) }
 
@@ -339,29 +351,29 @@ fn read_clock() -> Moment { Clock.now() }
 
 fn is_canceled() -> Bool { tasks.is_canceled() }
 
-fn act_isolated(handler: Handler, cutover: Cutover) fails Failure | tasks.StopReport {
+fn act_isolated<C: DayStart>(handler: Handler<C>, cutover: C) fails Failure | tasks.StopReport {
   tasks.isolated(() => handler.act(handler.name, cutover))
 }
 
-fn ending_of(handler: Handler, cutover: Cutover) -> tasks.Within<Outcome> {
+fn ending_of<C: DayStart>(handler: Handler<C>, cutover: C) -> tasks.Within<Outcome> {
   tasks.within(forever, () => outcome_of(handler, cutover))
 }
 
 // The claims above are written in terms of these definitions.
 
-spec fn has_succeeded(name: Str, cutover: Cutover) -> Bool {
-  Handler.act(_, name, cutover) returned _
+spec fn has_succeeded<C: DayStart>(name: Str, cutover: C) -> Bool {
+  Handler<C>.act(_, name, cutover) returned _
 }
 
 // Whether the handler has succeeded for this cutover, and that's been reported.
-spec fn is_settled(name: Str, cutover: Cutover) -> Bool {
-  has_succeeded(name, cutover) and any tell(_, run) returned _ {
+spec fn is_settled<C: DayStart>(name: Str, cutover: C) -> Bool {
+  has_succeeded(name, cutover) and any tell<C>(_, run) returned _ {
     run.handler == name and run.cutover == cutover and run.outcome is :succeeded
   }
 }
 
 // Whether that's so for every cutover that the handler owes.
-spec fn is_finished(name: Str, cutovers: [Cutover], saved: Progress?) -> Bool {
+spec fn is_finished<C: DayStart>(name: Str, cutovers: [C], saved: Progress?) -> Bool {
   every cutover in cutovers { is_done(cutover, saved) or is_settled(name, cutover) }
 }
 
@@ -374,19 +386,19 @@ spec fn was_interrupted() -> Bool {
 }
 
 // Whether an earlier process already ran the handler for this date, number and order.
-spec fn is_done(cutover: Cutover, saved: Progress?) -> Bool {
+spec fn is_done<C: DayStart>(cutover: C, saved: Progress?) -> Bool {
   saved is some(progress) and progress.has(cutover)
 }
 
 // Whether `progress` has these cutovers, and is the same as `saved` for every other day.
-pub spec fn is_advanced(progress: Progress, saved: Progress?, cutovers: [Cutover]) -> Bool {
+pub spec fn is_advanced<C: DayStart>(progress: Progress, saved: Progress?, cutovers: [C]) -> Bool {
   (every cutover in cutovers { progress.has(cutover) })
     and (every day: Date {
-      (any cutover in cutovers { cutover.date == day })
+      (any cutover in cutovers { cutover.date() == day })
         or progress.has_day(day) == (saved is some(before) and before.has_day(day))
     })
-    and every other: Cutover {
-      (any cutover in cutovers { cutover.date == other.date })
+    and every other: C {
+      (any cutover in cutovers { cutover.date() == other.date() })
         or progress.has(other) == is_done(other, saved)
     }
 }

@@ -21,7 +21,7 @@ pub RefusedProgress is Shown {
 }
 
 // Returns the refusal of the first handler that has one.
-fn Rotation.first_refusal(
+fn Schedule.first_refusal(
   self,
   names: [Text],
   saved: Map<Text, Progress>,
@@ -45,28 +45,28 @@ fn Rotation.first_refusal(
   none
 }
 
-fn Rotation.refusal(self, handler: Str, progress: Progress, now: Moment) -> RefusedProgress? {
+fn Schedule.refusal(self, handler: Str, progress: Progress, now: Moment) -> RefusedProgress? {
   claim (result is none) == @accepts(progress, now)
   claim if result is some(refusal) {
     refusal.handler == handler and @is_true_refusal(refusal, progress, now)
   }
 
   latest_day = try progress.latest_day()
-  first_day = @cutovers[0].date
+  first_day = @cutovers()[0].date()
   if latest_day < first_day { return none }
 
-  missed = @cutovers.first_where(each => each.date <= latest_day and not progress.has(each))
+  missed = @cutovers().first_where(each => each.date() <= latest_day and not progress.has(each))
 
   // This compares instants and not local dates, since the clocks may fall back across midnight.
   // No schedule reaches the year 9999, where a day's start can't be trusted.
-  if latest_day.year < 9999 and @zone.start_of_day(latest_day) <= now {
+  if latest_day.year < 9999 and @zone().start_of_day(latest_day) <= now {
     cutover = missed else return none
-    return RefusedProgress { handler, run_again_from: cutover.date, reason: :schedule_differs }
+    return RefusedProgress { handler, run_again_from: cutover.date(), reason: :schedule_differs }
   }
 
-  latest_begun = @latest_cutover(now)?.date else first_day
+  latest_begun = @cutovers()[..@count_until(now)].last()?.date() else first_day
   if missed is some(cutover) {
-    RefusedProgress { handler, run_again_from: min(cutover.date, latest_begun), reason: :both }
+    RefusedProgress { handler, run_again_from: min(cutover.date(), latest_begun), reason: :both }
   } else {
     RefusedProgress { handler, run_again_from: latest_begun, reason: :ahead_of_clock }
   }
@@ -74,26 +74,26 @@ fn Rotation.refusal(self, handler: Str, progress: Progress, now: Moment) -> Refu
 
 // The claims above are written in terms of these definitions.
 
-pub spec fn Rotation.accepts(self, saved: Progress?, now: Moment) -> Bool {
+internal spec fn Schedule.accepts(self, saved: Progress?, now: Moment) -> Bool {
   progress = saved else return true
   not @differs_from(progress) and not is_ahead(progress, self, now)
 }
 
-spec fn Rotation.differs_from(self, progress: Progress) -> Bool {
-  any cutover in @cutovers { is_missed(cutover, progress) }
+spec fn Schedule.differs_from(self, progress: Progress) -> Bool {
+  any cutover in @cutovers() { is_missed(cutover, progress) }
 }
 
 // Whether the progress has gone past this cutover without succeeding for it.
-spec fn is_missed(cutover: Cutover, progress: Progress) -> Bool {
-  not progress.has(cutover) and any day: Date { progress.has_day(day) and cutover.date <= day }
+spec fn is_missed<C: DayStart>(cutover: C, progress: Progress) -> Bool {
+  not progress.has(cutover) and any day: Date { progress.has_day(day) and cutover.date() <= day }
 }
 
 // Whether the progress reaches the first open day, and has a day that hasn't begun.
-spec fn is_ahead(progress: Progress, rotation: Rotation, now: Moment) -> Bool {
+spec fn is_ahead(progress: Progress, rotation: any Schedule, now: Moment) -> Bool {
   any day: Date {
     progress.has_day(day)
-      and rotation.cutovers[0].date <= day
-      and not has_begun(day, now, rotation.zone)
+      and rotation.cutovers()[0].date() <= day
+      and not has_begun(day, now, rotation.zone())
   }
 }
 
@@ -103,7 +103,7 @@ pub spec fn has_begun(day: Date, now: Moment, zone: Zone) -> Bool {
 }
 
 // Whether the refusal's reason is the whole truth, and its day is the first that has to run again.
-pub spec fn Rotation.is_true_refusal(
+internal spec fn Schedule.is_true_refusal(
   self,
   refusal: RefusedProgress,
   progress: Progress,
@@ -111,8 +111,8 @@ pub spec fn Rotation.is_true_refusal(
 ) -> Bool {
   (refusal.reason is not :ahead_of_clock) == @differs_from(progress)
     and (refusal.reason is not :schedule_differs) == is_ahead(progress, self, now)
-    and any index, cutover in @cutovers {
-      cutover.date == refusal.run_again_from
+    and any index, cutover in @cutovers() {
+      cutover.date() == refusal.run_again_from
         and @has_to_run_again(index, progress, now)
         and every earlier in 0..index { not @has_to_run_again(earlier, progress, now) }
     }
@@ -120,9 +120,24 @@ pub spec fn Rotation.is_true_refusal(
 
 // That's so of a cutover that was missed. If the progress is ahead of the clock, it's also so of
 // the latest cutover that has come, and of those that haven't.
-spec fn Rotation.has_to_run_again(self, index: Int, progress: Progress, now: Moment) -> Bool {
-  0 <= index < @cutovers.size
-    and (is_missed(@cutovers[index], progress)
+spec fn Schedule.has_to_run_again(self, index: Int, progress: Progress, now: Moment) -> Bool {
+  0 <= index < @cutovers().size
+    and (is_missed(@cutovers()[index], progress)
       or (is_ahead(progress, self, now)
-        and every later in index + 1..@cutovers.size { now < @cutovers[later].at }))
+        and every later in index + 1..@cutovers().size { now < @cutovers()[later].at() }))
+}
+
+// An importer's claims can't name the trait, so they have these.
+
+pub spec fn Rotation.accepts(self, saved: Progress?, now: Moment) -> Bool {
+  Schedule.accepts(self, saved, now)
+}
+
+pub spec fn Rotation.is_true_refusal(
+  self,
+  refusal: RefusedProgress,
+  progress: Progress,
+  now: Moment,
+) -> Bool {
+  Schedule.is_true_refusal(self, refusal, progress, now)
 }

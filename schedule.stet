@@ -4,10 +4,11 @@
 part of rotation
 
 // A Rotation or a BallotRotation.
-trait Schedule {
+internal trait Schedule {
   type Cutover: DayStart
 
   cutovers(self) -> [Self.Cutover]
+  zone(self) -> read Zone
 }
 
 // A Cutover or a BallotCutover.
@@ -22,12 +23,14 @@ internal trait DayStart: Copy + Equal + Owned {
   is_published_as(self, published: Published) -> Bool
 }
 
-Rotation is Schedule {
+pub Rotation is Schedule {
   fn cutovers(self) -> [Cutover] { @cutovers }
+  fn zone(self) -> read Zone { @zone }
 }
 
-BallotRotation is Schedule {
+pub BallotRotation is Schedule {
   fn cutovers(self) -> [BallotCutover] { @cutovers }
+  fn zone(self) -> read Zone { @zone }
 }
 
 pub Cutover is DayStart {
