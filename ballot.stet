@@ -55,6 +55,21 @@ pub fn Ballot.only(self, titles: [Text]) -> Ballot fails UnknownContest {
   Ballot { contests: @contests.filter(contest => wanted.has(contest.title)) }
 }
 
+// Lists the contests that are new or whose lines differ, and then those that are gone.
+fn Ballot.titles_changed_from(self, before: Ballot) -> List<Text> {
+  claim result
+    == (
+      @contests.filter(contest => not before.contests.has(contest))
+        + before.contests.filter(contest => not @has_title(contest.title))
+    ).map(contest => contest.title)
+
+  published = Set.of(before.contests)
+  titles = @title_set()
+  changed = @contests.filter(contest => not published.has(contest))
+  gone = before.contests.filter(contest => not titles.has(contest.title))
+  (changed + gone).map(contest => contest.title)
+}
+
 fn Ballot.title_set(self) -> Set<Text> {
   claim every title: Text { result.has(title) == @has_title(title) }
 

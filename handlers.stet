@@ -13,6 +13,8 @@ const longest_retry_delay = 1m
 // Something to do at each cutover, such as regenerating the ballot previews.
 pub type Handler<C = Cutover> { pub readonly name: Text, action: later fn(C) fails Failure }
 
+pub type BallotHandler = Handler<BallotCutover>
+
 type Failure { reason: Text }
 
 // `action` may use ports, wait, and fail with anything that can be shown. It can run more than once
@@ -34,6 +36,8 @@ pub data Run<C = Cutover> {
   outcome: Outcome,
   progress: Progress,
 }
+
+pub type BallotRun = Run<BallotCutover>
 
 pub type Outcome = succeeded | failed(Text) | panicked
 
@@ -114,11 +118,80 @@ pub fn Rotation.run_handlers<E: Copy>(
   claim before Handler.act(_, _, _) { Schedule.first_refusal returned none }
   claim before tell(_, _) { Schedule.first_refusal returned none }
 
+  claim every Schedule.first_refusal(_, _, _, _) returned found {
+    if found is some(refusal) { fails RefusedProgress(refusal) }
+  }
+
   // Each step down is the only way to an action, so no run escapes the claims below.
   claim never uses Handler.act except [run_in_order]
   claim run_all.calls.size <= 1
 
   // It never gives up by itself.
+  claim if fails {
+    first_repeat returned some(_)
+      or Schedule.first_refusal returned some(_)
+      or tell failed _
+      or was_interrupted()
+  }
+
+  runs.keeping(() => run_all(self, handlers(), saved, report))
+}
+
+// The same for a whole ballot, with the same claims. Each run gets all of one day's contests.
+pub fn BallotRotation.run_handlers<E: Copy>(
+  self,
+  handlers: scope fn() -> List<BallotHandler>,
+  report: scope concurrent fn(BallotRun) fails E,
+  saved: Map<Text, Progress> = Map(),
+) fails E | RepeatedHandler | RefusedBallotProgress | Stopped uses Clock, Timer, tasks {
+  claim if succeeds {
+    every handler in handlers() {
+      is_finished(handler.name, @cutovers, saved.get(handler.name))
+    }
+  }
+
+  claim if succeeds {
+    any run_all<BallotRotation>(rotation, _, given) returned _ {
+      rotation.cutovers == @cutovers and identical(given, saved)
+    }
+  }
+
+  claim before Handler<BallotCutover>.act(_, name, cutover) {
+    @cutovers.has(cutover) and not is_done(cutover, saved.get(name))
+  }
+
+  claim before Handler<BallotCutover>.act(_, name, cutover) {
+    every earlier in @cutovers {
+      earlier.date >= cutover.date
+        or is_done(earlier, saved.get(name))
+        or has_succeeded(name, earlier)
+    }
+  }
+
+  claim before Handler<BallotCutover>.act(_, _, cutover) {
+    clock.sleep_until(cutover.at) returned :woke
+  }
+
+  claim before tell<BallotCutover>(_, run) {
+    run.outcome is not :succeeded or has_succeeded(run.handler, run.cutover)
+  }
+
+  claim before Handler.act(_, _, _) { Schedule.first_refusal returned none }
+  claim before tell(_, _) { Schedule.first_refusal returned none }
+
+  claim every Schedule.first_refusal(_, _, _, _) returned found {
+    if found is some(refusal) {
+      fails RefusedBallotProgress(given)
+        and given.handler == refusal.handler
+        and given.run_again_from == refusal.run_again_from
+        and given.reason == refusal.reason
+        and given.titles == @differing_titles(saved.get(refusal.handler))
+    }
+  }
+
+  claim never uses Handler.act except [run_in_order]
+  claim run_all.calls.size <= 1
+
   claim if fails {
     first_repeat returned some(_)
       or Schedule.first_refusal returned some(_)
@@ -135,7 +208,7 @@ fn run_all<S: Schedule, E: Copy>(
   handlers: [Handler<S.Cutover>],
   saved: Map<Text, Progress>,
   report: concurrent fn(Run<S.Cutover>) fails E,
-) fails E | RepeatedHandler | RefusedProgress | Stopped {
+) fails E | RepeatedHandler | S.Refusal | Stopped {
   // Every handler succeeds for every cutover that it owes.
   claim if succeeds {
     every handler in handlers {
@@ -165,13 +238,11 @@ fn run_all<S: Schedule, E: Copy>(
       and last read_clock returned now
   }
 
-  claim every Schedule.first_refusal(_, _, _, _) returned found {
-    if found is some(refusal) { fails RefusedProgress(refusal) }
-  }
-
   names = handlers.map(handler => handler.name)
   if first_repeat(names) is some(name) { fail RepeatedHandler { name } }
-  if rotation.first_refusal(names, saved, read_clock()) is some(refusal) { fail refusal }
+  if rotation.first_refusal(names, saved, read_clock()) is some(refusal) {
+    fail rotation.explained(refusal, saved)
+  }
 
   tasks.each_index(handlers.size, index => {
     handler = handlers[index]

@@ -37,6 +37,12 @@ pub fn Progress.has<C: DayStart>(self, cutover: C) -> Bool {
 // Whether the handler has succeeded for this day, with any number and order.
 pub spec fn Progress.has_day(self, day: Date) -> Bool { @ballots.has(day) }
 
+// Returns the whole ballot that the handler has succeeded for on this day, if there is one.
+internal fn Progress.ballot_for(self, day: Date) -> read Ballot? {
+  published = try @ballots.get(day)
+  (try published.ballot).value
+}
+
 // Returns the latest day that the handler has succeeded for, if there is one.
 pub fn Progress.latest_day(self) -> Date? {
   claim if result is some(latest) { @has_day(latest) }

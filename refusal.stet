@@ -20,6 +20,30 @@ pub RefusedProgress is Shown {
   }
 }
 
+// The same for a whole ballot, with the titles of the contests to look at. It's a type of its own
+// because a new field would break the programs that take a RefusedProgress apart.
+pub data RefusedBallotProgress {
+  handler: Text,
+  run_again_from: Date,
+  reason: Mismatch,
+  titles: List<Text>,
+}
+
+pub RefusedBallotProgress is Shown {
+  fn text(self) -> Text {
+    refusal = RefusedProgress {
+      handler: @handler,
+      run_again_from: @run_again_from,
+      reason: @reason,
+    }
+
+    if @titles.is_empty() { return "{refusal}" }
+
+    // Titles often have commas.
+    "{refusal}. These contests differ: {@titles.join("; ")}"
+  }
+}
+
 // Returns the refusal of the first handler that has one.
 fn Schedule.first_refusal(
   self,
@@ -70,6 +94,28 @@ fn Schedule.refusal(self, handler: Str, progress: Progress, now: Moment) -> Refu
   } else {
     RefusedProgress { handler, run_again_from: latest_begun, reason: :ahead_of_clock }
   }
+}
+
+// Compares the first ballot that the handler missed with the one that it published for that date.
+fn BallotRotation.differing_titles(self, saved: Progress?) -> List<Text> {
+  claim if not (saved is some(progress) and @differs_from(progress)) { result.is_empty() }
+  claim if saved is some(progress) {
+    every index, cutover in @cutovers {
+      if is_missed(cutover, progress)
+          and every earlier in @cutovers[..index] { not is_missed(earlier, progress) } {
+        if progress.ballot_for(cutover.date) is some(published) {
+          result == cutover.ballot.titles_changed_from(published)
+        } else {
+          result.is_empty()
+        }
+      }
+    }
+  }
+
+  progress = saved else return []
+  cutover = @cutovers.first_where(each => not progress.has(each)) else return []
+  published = progress.ballot_for(cutover.date) else return []
+  cutover.ballot.titles_changed_from(published)
 }
 
 // The claims above are written in terms of these definitions.

@@ -6,9 +6,13 @@ part of rotation
 // A Rotation or a BallotRotation.
 internal trait Schedule {
   type Cutover: DayStart
+  type Refusal: Copy + Equal + Owned
 
   cutovers(self) -> [Self.Cutover]
   zone(self) -> read Zone
+
+  // Returns what a start fails with, given the refusal of one of the handlers in `saved`.
+  explained(self, refusal: RefusedProgress, saved: Map<Text, Progress>) -> Self.Refusal
 }
 
 // A Cutover or a BallotCutover.
@@ -26,11 +30,25 @@ internal trait DayStart: Copy + Equal + Owned {
 pub Rotation is Schedule {
   fn cutovers(self) -> [Cutover] { @cutovers }
   fn zone(self) -> read Zone { @zone }
+
+  fn explained(self, refusal: RefusedProgress, _saved: Map<Text, Progress>) -> RefusedProgress {
+    refusal
+  }
 }
 
 pub BallotRotation is Schedule {
   fn cutovers(self) -> [BallotCutover] { @cutovers }
   fn zone(self) -> read Zone { @zone }
+
+  fn explained(
+    self,
+    refusal: RefusedProgress,
+    saved: Map<Text, Progress>,
+  ) -> RefusedBallotProgress {
+    RefusedProgress { handler, run_again_from, reason } = refusal
+    titles = @differing_titles(saved.get(handler))
+    RefusedBallotProgress { handler, run_again_from, reason, titles }
+  }
 }
 
 pub Cutover is DayStart {
