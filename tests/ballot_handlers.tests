@@ -2,9 +2,10 @@
 
 import clock { FakeClock }
 import rotation {
-  BallotHandler, BallotRotation, BallotRun, Contest, Handler, Mismatch, Progress,
-  RefusedBallotProgress, RefusedProgress, RepeatedHandler, Stopped,
+  Ballot, BallotCutover, BallotHandler, BallotRotation, BallotRun, Contest, Handler, Mismatch,
+  Progress, RefusedBallotProgress, RefusedProgress, RepeatedHandler, Stopped,
 }
+import sim
 import tasks
 import time { Date }
 import ../samples {
@@ -49,14 +50,15 @@ fn local(time: Str) -> Moment {
 
 data Down {}
 
+fn describe(cutover: BallotCutover, now: Moment) -> Text {
+  time = zone_named("America/Chicago").format("%m-%d %H:%M:%S", now)
+  "{time} for {cutover.date.day} #{cutover.open_day} {ballot_text(cutover.ballot)}"
+}
+
 // "sites" fails its second and third calls.
 fn publisher(name: Str) -> BallotHandler {
   BallotHandler.new(name, cutover => {
-    now = zone_named("America/Chicago").format("%m-%d %H:%M:%S", Clock.now())
-    calls = Office.call(
-      name,
-      "{now} for {cutover.date.day} #{cutover.open_day} {ballot_text(cutover.ballot)}",
-    )
+    calls = Office.call(name, describe(cutover, Clock.now()))
     if name == "sites" and calls is 2 | 3 { fail Down {} }
   })
 }
@@ -132,6 +134,25 @@ test "each handler runs once for each cutover, and every retry gets the whole ba
     "sites 11-01 00:00:00 for 1 {day_3}",
     "sites 11-02 00:00:00 for 2 {day_4}",
   ]
+}
+
+test "a panic is retried like a failure" {
+  sim.allow_panics(1)
+  whole_ballot().run_handlers(
+    () => [
+      BallotHandler.new("log", cutover => if Office.call("log", "{cutover.open_day}") == 1 {
+        panic("a bug")
+      }),
+    ],
+    Office.note,
+  )
+
+  expect Office.take_calls() == ["log 1", "log 1", "log 2", "log 3", "log 4"]
+}
+
+test "a report that fails stops the handlers" {
+  expect whole_ballot().run_handlers(() => [publisher("preview")], _ => fail Down {}) fails Down {}
+  expect Office.take_calls().size == 1
 }
 
 test "an unchanged restart carries on with the next cutover" {
@@ -230,5 +251,109 @@ test "a whole ballot's progress isn't accepted for one contest" {
     handler: "preview",
     run_again_from: day("2026-10-29"),
     reason: :schedule_differs,
+  }
+}
+
+// The rule for a refusal's titles, worked out one title at a time.
+fn expected_titles(now: Ballot, published: Ballot) -> List<Text> {
+  var titles = List<Text>()
+  for contest in now.contests {
+    before = published.contests.first_where(each => each.title == contest.title)
+    if before?.lines != contest.lines { titles.push(contest.title) }
+  }
+
+  for contest in published.contests {
+    if now.contests.all(each => each.title != contest.title) { titles.push(contest.title) }
+  }
+
+  titles
+}
+
+// The rules for refusing, worked out from a plain list of the cutovers that have been run.
+fn expected_refusal(
+  ran: [BallotCutover],
+  cutovers: [BallotCutover],
+  now: Moment,
+) -> RefusedBallotProgress? {
+  latest = try ran.max_by(cutover => cutover.date)
+  if latest.date < cutovers[0].date { return none }
+
+  is_ahead = latest.at > now
+  latest_begun = cutovers.last_where(cutover => cutover.at <= now)?.date else cutovers[0].date
+  missed = cutovers.first_where(
+    cutover => cutover.date <= latest.date and not ran.has(cutover)
+  ) else {
+    if not is_ahead { return none }
+    return RefusedBallotProgress {
+      handler: "preview",
+      run_again_from: latest_begun,
+      reason: :ahead_of_clock,
+      titles: [],
+    }
+  }
+
+  published = ran.first_where(cutover => cutover.date == missed.date)
+  RefusedBallotProgress {
+    handler: "preview",
+    run_again_from: if is_ahead { min(missed.date, latest_begun) } else { missed.date },
+    reason: if is_ahead { :both } else { :schedule_differs },
+    titles: if published is some(cutover) {
+      expected_titles(missed.ballot, cutover.ballot)
+    } else {
+      []
+    },
+  }
+}
+
+type Change = reorder_council | rotate_write_in | drop_first | add_sheriff | reverse_contests
+
+fn contests_after(changes: [Change]) -> List<Contest> {
+  var contests = three_contests()
+  if changes.has(:reorder_council) { contests[1].base_order.reverse() }
+  if changes.has(:rotate_write_in) {
+    contests[0] = Contest { title: "Mayor", base_order: ["A", "B", "C", "Write-in"] }
+  }
+
+  if changes.has(:add_sheriff) {
+    contests.push(Contest { title: "Sheriff", base_order: ["A"] })
+  }
+
+  if changes.has(:reverse_contests) { contests.reverse() }
+  if changes.has(:drop_first) { _ = contests.remove(0) }
+  contests
+}
+
+// Up to four of the five days are closed, so there's always an open one.
+type DayIndex = Int where 0 <= it <= 4
+type Closures = List<DayIndex> where it.size <= 4
+type Changes = List<Change> where it.size <= 2
+type HalfDays = Int where 0 <= it <= 14
+
+const dates: List<Text> = ["2026-10-29", "2026-10-30", "2026-10-31", "2026-11-01", "2026-11-02"]
+
+data Restart { time: HalfDays, closed: Closures, changes: Changes, is_cut_back_if_refused: Bool }
+
+test "any restarts are refused and run just as a plain list says" (restarts: List<Restart>) {
+  var ran = List<BallotCutover>()
+  for restart in restarts {
+    rotation =
+      whole_ballot(contests_after(restart.changes), restart.closed.map(index => dates[index][..]))
+    now = local("10-28T00:00:00") + 12h * restart.time
+    var owed = rotation.cutovers.filter(cutover => ran.all(done => done.date < cutover.date))
+    if expected_refusal(ran, rotation.cutovers, now) is some(expected) {
+      expect refusal(rotation, now) == expected
+      if not restart.is_cut_back_if_refused { continue }
+
+      cut_back(expected.run_again_from)
+      ran.retain(cutover => cutover.date < expected.run_again_from)
+      owed = rotation.cutovers.filter(cutover => cutover.date >= expected.run_again_from)
+    }
+
+    due = owed.filter(cutover => cutover.at <= now)
+    expect start(rotation, now, 1m) == due.map(cutover => "preview {describe(cutover, now)}")
+    ran.extend(due)
+
+    // The same schedule is accepted again, and nothing is repeated.
+    expect start(rotation, now + 1m, 1m).is_empty()
   }
 }

@@ -1,10 +1,10 @@
 // Runs several handlers at once, while their calls fail and the program crashes.
 
 import clock { FakeClock }
-import rotation { Handler, Progress, Rotation, Run, Stopped }
+import rotation { BallotHandler, Handler, Progress, Rotation, Run, Stopped }
 import sim
 import tasks
-import ../samples { abc, moment, progress_of }
+import ../samples { abc, moment, progress_of, whole_ballot }
 
 const names: List<Text> = ["previews", "sites", "log"]
 
@@ -25,16 +25,18 @@ fn Records.work_of(self, handler: Str) -> List<Int> {
 
 data Down {}
 
-fn unreliable(name: Str) -> Handler {
-  Handler.new(name, cutover => {
-    if sim.should_fail("before the work") { fail Down {} }
-    sim.sleep(1s)
-    World.work(name, cutover.open_day)
-    if sim.should_fail("after the work") { fail Down {} }
-  })
+fn work_unreliably(name: Str, open_day: Int) {
+  if sim.should_fail("before the work") { fail Down {} }
+  sim.sleep(1s)
+  World.work(name, open_day)
+  if sim.should_fail("after the work") { fail Down {} }
 }
 
-fn save(run: Run) {
+fn unreliable(name: Str) -> Handler {
+  Handler.new(name, cutover => work_unreliably(name, cutover.open_day))
+}
+
+fn save<C>(run: Run<C>) {
   sim.sleep(10ms)
   if run.outcome is :succeeded { World.save(run.handler, run.progress) }
 }
@@ -81,7 +83,7 @@ test "wherever the handlers are stopped, a second start does the rest of the wor
 }
 
 // Like a save to a file, it takes time, and fails if that's cut short.
-fn save_slowly(run: Run) {
+fn save_slowly<C>(run: Run<C>) {
   :woke = tasks.sleep(700ms) else fail Down {}
   World.save(run.handler, run.progress)
 }
@@ -130,4 +132,52 @@ test "however the handlers are stopped, all that they did is saved, and none of 
 
   expect rotation.run_handlers(mixed_handlers, save_slowly, World.saved()) succeeds
   for name in names { expect World.work_of(name) == [1, 2, 3] }
+}
+
+// Five seconds before the last of the whole ballot's four cutovers.
+const last_evening = moment("2026-11-01T23:59:55-06:00")
+
+fn unreliable_for_ballot(name: Str) -> BallotHandler {
+  BallotHandler.new(name, cutover => work_unreliably(name, cutover.open_day))
+}
+
+test "a whole ballot's handlers do every day's work in order, despite failures and crashes"
+    with World = Records {}, Clock = FakeClock { ms: last_evening.ms() } {
+  rotation = whole_ballot()
+  simulate(() => sim.with_crashes(() => {
+    expect rotation.run_handlers(
+      () => names.map(unreliable_for_ballot),
+      save,
+      World.saved(),
+    ) succeeds
+  }))
+
+  for name in names {
+    var days = World.work_of(name)
+    days.dedup()
+    expect days == [1, 2, 3, 4]
+    expect World.saved().get(name) == progress_of(rotation.cutovers)
+  }
+}
+
+fn careless_for_ballot(name: Str) -> BallotHandler {
+  BallotHandler.new(name, cutover => if tasks.sleep(1s) is :woke {
+    World.work(name, cutover.open_day)
+  })
+}
+
+test "wherever a whole ballot's handlers are stopped, no work is lost or repeated"
+    with World = Records {}, Clock = FakeClock { ms: last_evening.ms() } {
+  rotation = whole_ballot()
+  expect tasks.limit_waits(
+    130ms * each(0..45),
+    () => rotation.run_handlers(() => names.map(careless_for_ballot), save_slowly),
+  ) fails Stopped {}
+
+  expect rotation.run_handlers(
+    () => names.map(careless_for_ballot),
+    save_slowly,
+    World.saved(),
+  ) succeeds
+  for name in names { expect World.work_of(name) == [1, 2, 3, 4] }
 }

@@ -2,9 +2,12 @@
 // and beyond. Each action signs its calls itself, so they can't be credited to another handler.
 
 import clock { FakeClock }
-import rotation { Calendar, Cutover, Handler, Outcome, Progress, RefusedProgress, Rotation, Run }
+import rotation {
+  BallotCutover, BallotHandler, BallotRotation, Calendar, Contest, Cutover, Handler, Outcome,
+  Progress, RefusedProgress, Rotation, Run,
+}
 import tasks
-import ../samples { day, moment, progress_of, zone_named }
+import ../samples { council, day, measure, moment, progress_of, zone_named }
 
 type OpenDay = Int where 0 <= it <= 45
 type Failures = Int where 0 <= it <= 100_000
@@ -70,12 +73,14 @@ Down is Shown {
   fn text(self) -> Text { "down" }
 }
 
+fn follow(plan: Plan, name: Str, cutover: Cutover) {
+  tries = Office.call(name, cutover, Clock.now())
+  if cutover.open_day == plan.slow_day { _ = tasks.sleep(1h * plan.hours) }
+  if cutover.open_day == plan.bad_day and tries <= plan.failures { fail Down {} }
+}
+
 fn handler_for(name: Str, plan: Plan) -> Handler {
-  Handler.new(name, cutover => {
-    tries = Office.call(name, cutover, Clock.now())
-    if cutover.open_day == plan.slow_day { _ = tasks.sleep(1h * plan.hours) }
-    if cutover.open_day == plan.bad_day and tries <= plan.failures { fail Down {} }
-  })
+  Handler.new(name, cutover => follow(plan, name, cutover))
 }
 
 const first_delays: List<Duration> = [1s, 2s, 4s, 8s, 16s, 32s]
@@ -190,4 +195,51 @@ test "any handlers keep to their timetables, however late they start" (
 ) {
   Clock.ms = (eve + 24h * days_late).ms()
   expect_timetable(election(), plans)
+}
+
+// Gives all of a ballot's lines as one order, so that the same timetable applies.
+fn flattened(cutover: BallotCutover) -> Cutover {
+  order = cutover.ballot.contests.flat_map(contest => contest.lines)
+  Cutover { open_day: cutover.open_day, date: cutover.date, at: cutover.at, order }
+}
+
+fn ballot_handler_for(name: Str, plan: Plan) -> BallotHandler {
+  BallotHandler.new(name, cutover => follow(plan, name, flattened(cutover)))
+}
+
+test "a whole ballot's handlers keep to the same timetables" (
+  plans: ShortPlans,
+  days_late: DaysLate,
+) {
+  Clock.ms = (eve + 24h * days_late).ms()
+  one = election()
+  contests: List<Contest> = [
+    Contest { title: "Mayor", base_order: one.base_order },
+    council(),
+    measure(),
+  ]
+  rotation = BallotRotation.new(contests, one.calendar, one.zone)
+
+  start = Clock.now()
+  begun = rotation.cutovers.count(cutover => cutover.at <= start)
+  in_the_past = plans.map(plan => Plan { ..plan, saved_day: min(plan.saved_day, begun) })
+  var saved = Map<Text, Progress>()
+  for n, plan in in_the_past {
+    saved["{n}"] = progress_of(rotation.cutovers[..plan.saved_day])
+  }
+
+  rotation.run_handlers(
+    () => List.filled_by(plans.size, n => ballot_handler_for("{n}", plans[n])),
+    run => {
+      Run { handler, cutover, attempt, outcome, progress } = run
+      Office.note(Run { handler, cutover: flattened(cutover), attempt, outcome, progress }, 45)
+    },
+    saved,
+  )
+
+  for n, plan in in_the_past {
+    var expected = timetable(plan, rotation.cutovers.map(flattened), start)
+    expected.progress = expected.progress.map(_ => progress_of(rotation.cutovers))
+    expect Office.history("{n}") == expected
+  }
 }
