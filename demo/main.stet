@@ -1,9 +1,11 @@
-// Replays five days of early voting from 2024, with a closed day and a change of the clocks. Those
-// cutovers have passed, so the handlers catch up at once. A second run finds nothing left to do,
-// until the folder rotation-demo is removed.
+// Rotates a whole ballot over five days of early voting from 2024, with a closed day and a change
+// of the clocks. Those cutovers have passed, so the handlers catch up at once. A second run finds
+// nothing left to do, until the folder rotation-demo is removed.
 
 import io
-import rotation { Calendar, Cutover, Handler, Progress, Rotation, Run }
+import rotation {
+  Ballot, BallotCutover, BallotHandler, BallotRotation, BallotRun, Calendar, Contest, Progress,
+}
 import tasks
 import time { Date }
 import tzdata
@@ -19,36 +21,58 @@ fn main() {
   }
 
   zone = tzdata.load("America/Chicago") else panic("tzdata has Chicago")
-  mayor = Rotation.new(["Alvarez", "Brooks", "Chen"], calendar, zone)
+  contests: List<Contest> = [
+    Contest {
+      title: "Mayor",
+      base_order: ["Alvarez", "Brooks", "Chen"],
+      fixed_lines: ["Write-in"],
+    },
+    Contest { title: "Council", base_order: ["Diaz", "Evans"] },
+    Contest { title: "Measure 1", fixed_lines: ["Yes", "No"] },
+  ]
+
+  election = BallotRotation.new(contests, calendar, zone)
 
   saturday_noon = time.parse("2024-11-02T12:00:00-05:00") else panic("that's a valid time")
-  Console.print("In force on Saturday: {mayor.order_at(saturday_noon).join(", ")}")
-  for cutover in mayor.cutovers_after(saturday_noon) {
-    Console.print("From {zone.format("%a %H:%M %Z", cutover.at)}: {cutover.order.join(", ")}")
+  ballot = election.ballot_at(saturday_noon)
+  Console.print("In force on Saturday: {summary(ballot)}")
+  Console.print("Outside the council district: {summary(ballot.only(["Mayor", "Measure 1"]))}")
+  for cutover in election.cutovers_after(saturday_noon) {
+    Console.print("From {zone.format("%a %H:%M %Z", cutover.at)}: {summary(cutover.ballot)}")
   }
 
   io.make_folders("{folder}/progress")
-  mayor.run_handlers(
-    () => [Handler.new("preview", write_preview), Handler.new("log", log_order)],
+  election.run_handlers(
+    () => [BallotHandler.new("preview", write_preview), BallotHandler.new("log", log_ballot)],
     record,
     load_progress(),
   )
 }
 
-fn write_preview(cutover: Cutover) {
-  io.save("{folder}/preview.txt", "Ballot for {cutover.date}\n{cutover.order.join("\n")}\n")
+fn summary(ballot: Ballot) -> Text {
+  ballot.contests.map(contest => "{contest.title} ({contest.lines.join(", ")})").join(", ")
+}
+
+fn write_preview(cutover: BallotCutover) {
+  var preview = "Ballot for {cutover.date}\n"
+  for contest in cutover.ballot.contests {
+    preview.add("\n{contest.title}\n")
+    for line in contest.lines { preview.add("  {line}\n") }
+  }
+
+  io.save("{folder}/preview.txt", preview)
 }
 
 // Console.print can't fail, so a line that it lost would count as logged, and never be retried.
-fn log_order(cutover: Cutover) {
-  line = "Day {cutover.open_day}, {cutover.date}: {cutover.order.join(", ")}\n"
+fn log_ballot(cutover: BallotCutover) {
+  line = "Day {cutover.open_day}, {cutover.date}: {summary(cutover.ballot)}\n"
 
   // No retry can reopen a pipe whose reader has gone, as after `| head`.
   io.write_stdout(line) catch io.Error { reason: :closed, .. } { tasks.quit(closed_pipe_code) }
 }
 
 // Each handler has a file of its own, since their runs can end at the same time.
-fn record(run: Run) {
+fn record(run: BallotRun) {
   match run.outcome {
     :succeeded => io.save("{folder}/progress/{run.handler}", "{run.progress}")
     :failed(reason) => Log.line("{run.handler} failed for {run.cutover.date}: {reason}")

@@ -1,21 +1,46 @@
 import system { FakeDisk, FakeLog, FakeStdout }
 import tasks
-import ../samples { abc, progress_of }
+import ../samples { abc, day, measure, progress_of, zone_named }
 
 with Fs, Disk, FileInfo, FileControl = FakeDisk.new(), Log = FakeLog.new()
 
+const day_1 = "Mayor (Alvarez, Brooks, Chen, Write-in), Council (Diaz, Evans), Measure 1 (Yes, No)"
+const day_2 = "Mayor (Brooks, Chen, Alvarez, Write-in), Council (Evans, Diaz), Measure 1 (Yes, No)"
+const day_3 = "Mayor (Chen, Alvarez, Brooks, Write-in), Council (Diaz, Evans), Measure 1 (Yes, No)"
+const day_4 = "Mayor (Alvarez, Brooks, Chen, Write-in), Council (Evans, Diaz), Measure 1 (Yes, No)"
+
 const schedule = """
-  In force on Saturday: Brooks, Chen, Alvarez
-  From Sun 00:00 CDT: Chen, Alvarez, Brooks
-  From Mon 00:00 CST: Alvarez, Brooks, Chen
+  In force on Saturday: {day_2}
+  Outside the council district: Mayor (Brooks, Chen, Alvarez, Write-in), Measure 1 (Yes, No)
+  From Sun 00:00 CDT: {day_3}
+  From Mon 00:00 CST: {day_4}
 
   """
 
 const log = """
-  Day 1, 2024-10-31: Alvarez, Brooks, Chen
-  Day 2, 2024-11-01: Brooks, Chen, Alvarez
-  Day 3, 2024-11-03: Chen, Alvarez, Brooks
-  Day 4, 2024-11-04: Alvarez, Brooks, Chen
+  Day 1, 2024-10-31: {day_1}
+  Day 2, 2024-11-01: {day_2}
+  Day 3, 2024-11-03: {day_3}
+  Day 4, 2024-11-04: {day_4}
+
+  """
+
+const preview = """
+  Ballot for 2024-11-04
+
+  Mayor
+    Alvarez
+    Brooks
+    Chen
+    Write-in
+
+  Council
+    Evans
+    Diaz
+
+  Measure 1
+    Yes
+    No
 
   """
 
@@ -28,21 +53,26 @@ fn output_of_main() -> Text {
 
 test "the first run catches up, and the second has nothing left to do" {
   expect output_of_main() == schedule + log
-  expect io.read_text("rotation-demo/preview.txt")
-    == "Ballot for 2024-11-04\nAlvarez\nBrooks\nChen\n"
+  expect io.read_text("rotation-demo/preview.txt") == preview
   expect output_of_main() == schedule
 }
 
 test "only a run that succeeded is saved as progress" {
   io.make_folders("rotation-demo/progress")
   date = Date { year: 2024, month: 10, day: 31 }
-  cutover = Cutover { open_day: 1, date, at: date.start_of_day(), order: ["Alvarez"] }
+  cutover = BallotCutover {
+    open_day: 1,
+    date,
+    at: date.start_of_day(),
+    ballot: Ballot { contests: [] },
+  }
+
   outcome: rotation.Outcome = each(:failed("down"), :panicked)
-  record(Run { handler: "log", cutover, attempt: 1, outcome, progress: Progress.new() })
+  record(BallotRun { handler: "log", cutover, attempt: 1, outcome, progress: Progress.new() })
   expect load_progress().is_empty()
 
   progress = progress_of([cutover])
-  record(Run { handler: "log", cutover, attempt: 2, outcome: :succeeded, progress })
+  record(BallotRun { handler: "log", cutover, attempt: 2, outcome: :succeeded, progress })
   expect load_progress().entry_list().map(entry => (entry.key, entry.value)) == [("log", progress)]
 }
 
@@ -51,7 +81,7 @@ test "a start carries on after the saved progress" {
   var progress = copy load_progress()["log"]
   progress.cut_back_before(Date { year: 2024, month: 11, day: 4 })
   io.save("rotation-demo/progress/log", "{progress}")
-  expect output_of_main() == schedule + "Day 4, 2024-11-04: Alvarez, Brooks, Chen\n"
+  expect output_of_main() == schedule + "Day 4, 2024-11-04: {day_4}\n"
 }
 
 // Runs the demo with this as the log's progress, and none for the preview.
@@ -77,6 +107,12 @@ test "a saved date, or damaged progress, is refused before any handler runs" {
 test "progress from another schedule is refused, with the day to run again from" {
   other = progress_of(abc("America/Chicago", "2024-10-31", "2024-11-04").cutovers)
   expect_to_refuse("{other}", "log has to run again from 2024-10-31")
+}
+
+test "progress from another ballot is refused, with the contests that differ" {
+  calendar = Calendar { first: day("2024-10-31"), last: day("2024-10-31") }
+  other = BallotRotation.new([measure()], calendar, zone_named("America/Chicago"))
+  expect_to_refuse("{progress_of(other.cutovers)}", "These contests differ: Mayor; Council")
 }
 
 test "a line that can't be written isn't saved as logged" {
