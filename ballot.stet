@@ -97,7 +97,13 @@ fn check_contests(contests: [Contest]) fails BallotProblem {
   if contests.is_empty() { fail :no_contests }
 
   var titles = Set<Text>()
-  for contest in contests {
+  for index, contest in contests {
+    invariant every title: Text {
+      titles.has(title) == any other in contests[..index] { other.title == title }
+    }
+
+    invariant every earlier in 0..index { contests[earlier].may_follow(contests[..earlier]) }
+
     if titles.has(contest.title) { fail :repeated_title(contest.title) }
     if contest.base_order.is_empty() and contest.fixed_lines.is_empty() {
       fail :no_lines(contest.title)

@@ -468,8 +468,17 @@ pub spec fn is_advanced<C: DayStart>(progress: Progress, saved: Progress?, cutov
       (any cutover in cutovers { cutover.date() == day })
         or progress.has_day(day) == (saved is some(before) and before.has_day(day))
     })
-    and every other: C {
-      (any cutover in cutovers { cutover.date() == other.date() })
-        or progress.has(other) == is_done(other, saved)
-    }
+    and keeps_other_days<Cutover, C>(progress, saved, cutovers)
+    and keeps_other_days<BallotCutover, C>(progress, saved, cutovers)
+}
+
+spec fn keeps_other_days<Kept: DayStart, C: DayStart>(
+  progress: Progress,
+  saved: Progress?,
+  cutovers: [C],
+) -> Bool {
+  every other: Kept {
+    (any cutover in cutovers { cutover.date() == other.date() })
+      or progress.has(other) == is_done(other, saved)
+  }
 }

@@ -39,6 +39,15 @@ pub spec fn Progress.has_day(self, day: Date) -> Bool { @ballots.has(day) }
 
 // Returns the whole ballot that the handler has succeeded for on this day, if there is one.
 internal fn Progress.ballot_for(self, day: Date) -> read Ballot? {
+  claim if not @has_day(day) { result is none }
+  claim every cutover: Cutover {
+    if cutover.date == day and @has(cutover) { result is none }
+  }
+
+  claim every cutover: BallotCutover {
+    if cutover.date == day and @has(cutover) { result == cutover.ballot }
+  }
+
   published = try @ballots.get(day)
   (try published.ballot).value
 }

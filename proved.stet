@@ -3,10 +3,15 @@
 
 must be proved
 
+part proved_ballot
+
 import time { Date }
 import zone { Zone }
 import ./order { is_rotated }
-import ./rotation { Progress, RefusedProgress, Rotation, has_begun, is_advanced }
+import ./rotation {
+  BallotCutover, BallotRotation, Cutover, Progress, RefusedProgress, Rotation, Schedule, has_begun,
+  is_advanced, is_rotated_ballot,
+}
 
 // Whether `date` is the latest that the clocks have shown by `moment`. That's just the local date,
 // except while a clock that fell back across midnight is showing yesterday's again.
@@ -67,6 +72,21 @@ pub proof fn nobody_keeps_the_top(rotation: Rotation, earlier: Size, later: Size
   claim rotation.cutovers[earlier].order[0] != rotation.cutovers[later].order[0]
 }
 
+// A run counts for the same number and order, and for nothing else on its date.
+pub fn a_run_counts_for_just_its_order(edit progress: Progress, cutover: Cutover) {
+  claim every other: Cutover {
+    if other.date == cutover.date {
+      progress.has(other) == (other.open_day == cutover.open_day and other.order == cutover.order)
+    }
+  }
+
+  claim every other: BallotCutover {
+    if other.date == cutover.date { not progress.has(other) }
+  }
+
+  progress.add(cutover)
+}
+
 // Progress that's accepted skips no midnight that's still to come, and what's left to run comes
 // after all of it, so an old ballot never replaces a newer one.
 pub proof fn accepted_progress_is_in_the_past(rotation: Rotation, progress: Progress, now: Moment) {
@@ -124,16 +144,18 @@ pub fn cutting_back_clears_a_refusal(
 }
 
 // A cutover has passed exactly when its date has come.
-proof fn passed_by_date(rotation: Rotation, today: Date, moment: Moment) {
-  require is_today(today, moment, rotation.zone)
+proof fn passed_by_date<S: Schedule>(rotation: S, today: Date, moment: Moment) {
+  require is_today(today, moment, rotation.zone())
 
-  claim every cutover in rotation.cutovers { (cutover.at <= moment) == (cutover.date <= today) }
+  claim every cutover in rotation.cutovers() {
+    (cutover.at() <= moment) == (cutover.date() <= today)
+  }
 }
 
-proof fn passed_days_have_begun(rotation: Rotation, now: Moment) {
-  claim every cutover in rotation.cutovers {
+proof fn passed_days_have_begun<S: Schedule>(rotation: S, now: Moment) {
+  claim every cutover in rotation.cutovers() {
     every day: Date {
-      if cutover.at <= now and day <= cutover.date { has_begun(day, now, rotation.zone) }
+      if cutover.at() <= now and day <= cutover.date() { has_begun(day, now, rotation.zone()) }
     }
   }
 }

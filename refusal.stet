@@ -76,7 +76,7 @@ fn Schedule.refusal(self, handler: Str, progress: Progress, now: Moment) -> Refu
   }
 
   latest_day = try progress.latest_day()
-  first_day = @cutovers()[0].date()
+  first_day = @first_day()
   if latest_day < first_day { return none }
 
   missed = @cutovers().first_where(each => each.date() <= latest_day and not progress.has(each))
@@ -88,7 +88,7 @@ fn Schedule.refusal(self, handler: Str, progress: Progress, now: Moment) -> Refu
     return RefusedProgress { handler, run_again_from: cutover.date(), reason: :schedule_differs }
   }
 
-  latest_begun = @cutovers()[..@count_until(now)].last()?.date() else first_day
+  latest_begun = @cutovers().last_where(each => each.at() <= now)?.date() else first_day
   if missed is some(cutover) {
     RefusedProgress { handler, run_again_from: min(cutover.date(), latest_begun), reason: :both }
   } else {

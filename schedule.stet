@@ -9,6 +9,7 @@ internal trait Schedule {
   type Refusal: Copy + Equal + Owned
 
   cutovers(self) -> [Self.Cutover]
+  first_day(self) -> Date
   zone(self) -> read Zone
 
   // Returns what a start fails with, given the refusal of one of the handlers in `saved`.
@@ -29,6 +30,7 @@ internal trait DayStart: Copy + Equal + Owned {
 
 pub Rotation is Schedule {
   fn cutovers(self) -> [Cutover] { @cutovers }
+  fn first_day(self) -> Date { @cutovers[0].date }
   fn zone(self) -> read Zone { @zone }
 
   fn explained(self, refusal: RefusedProgress, _saved: Map<Text, Progress>) -> RefusedProgress {
@@ -38,6 +40,7 @@ pub Rotation is Schedule {
 
 pub BallotRotation is Schedule {
   fn cutovers(self) -> [BallotCutover] { @cutovers }
+  fn first_day(self) -> Date { @cutovers[0].date }
   fn zone(self) -> read Zone { @zone }
 
   fn explained(
@@ -80,5 +83,9 @@ fn Schedule.count_until(self, moment: Moment) -> Size {
   claim result == @cutovers().count(cutover => cutover.at() <= moment)
   claim every index, cutover in @cutovers() { (index < result) == (cutover.at() <= moment) }
 
-  @cutovers().partition_point(cutover => cutover.at() <= moment)
+  count = @cutovers().partition_point(cutover => cutover.at() <= moment)
+
+  // All of the first part counts, and none of the rest.
+  proof count_join(@cutovers()[..count], @cutovers()[count..], cutover => cutover.at() <= moment)
+  count
 }

@@ -1,0 +1,152 @@
+// The same rules for a whole ballot, and how it compares with each of its contests alone.
+
+part of proved
+
+// Each contest's names are as they'd be if it stood alone, and its fixed lines follow them.
+pub proof fn each_contest_is_as_if_alone(
+  whole: BallotRotation,
+  index: Size,
+  alone: Rotation,
+  moment: Moment,
+) {
+  require index < whole.contests.size, alone.base_order == whole.contests[index].base_order
+  require alone.calendar == whole.calendar, identical(alone.zone, whole.zone)
+
+  claim whole.ballot_at(moment).contests[index].lines
+    == alone.order_at(moment) + whole.contests[index].fixed_lines
+
+  same_days_start_together(whole, alone)
+}
+
+pub proof fn same_days_start_together(whole: BallotRotation, alone: Rotation) {
+  require alone.calendar == whole.calendar, identical(alone.zone, whole.zone)
+
+  claim whole.cutovers.size == alone.cutovers.size
+  claim every index, cutover in whole.cutovers {
+    cutover.date == alone.cutovers[index].date and cutover.at == alone.cutovers[index].at
+  }
+}
+
+// Only the number of open days so far decides the ballot, however long each of them was.
+pub proof fn ballot_follows_the_open_days(rotation: BallotRotation, today: Date, moment: Moment) {
+  require is_today(today, moment, rotation.zone)
+
+  spec open_so_far = rotation.calendar.open_days().count(date => date <= today)
+
+  claim is_rotated_ballot(rotation.ballot_at(moment), rotation.contests, max(0, open_so_far - 1))
+
+  passed_by_date(rotation, today, moment)
+  count_same(rotation.cutovers, cutover => cutover.at <= moment, cutover => cutover.date <= today)
+}
+
+pub proof fn only_an_open_day_shifts_the_ballot(
+  rotation: BallotRotation,
+  first_date: Date,
+  first: Moment,
+  last_date: Date,
+  last: Moment,
+) {
+  require first <= last
+  require is_today(first_date, first, rotation.zone), is_today(last_date, last, rotation.zone)
+  require every date: Date {
+    if first_date < date <= last_date { not rotation.calendar.is_open(date) }
+  }
+
+  claim rotation.ballot_at(first) == rotation.ballot_at(last)
+
+  passed_by_date(rotation, first_date, first)
+  passed_by_date(rotation, last_date, last)
+
+  prove every cutover in rotation.cutovers { rotation.calendar.is_open(cutover.date) }
+}
+
+// What the handlers are told is what the voters get.
+pub proof fn each_ballot_takes_effect(rotation: BallotRotation, index: Size) {
+  require index < rotation.cutovers.size
+
+  claim rotation.ballot_at(rotation.cutovers[index].at) == rotation.cutovers[index].ballot
+}
+
+pub proof fn nobody_keeps_the_top_of_a_contest(
+  rotation: BallotRotation,
+  index: Size,
+  earlier: Size,
+  later: Size,
+) {
+  require index < rotation.contests.size, earlier < later < rotation.cutovers.size
+  require later - earlier < rotation.contests[index].base_order.size
+
+  claim rotation.cutovers[earlier].ballot.contests[index].lines[0]
+    != rotation.cutovers[later].ballot.contests[index].lines[0]
+}
+
+// A run counts for the same number and whole ballot, and for nothing else on its date.
+pub fn a_run_counts_for_just_its_ballot(edit progress: Progress, cutover: BallotCutover) {
+  claim every other: BallotCutover {
+    if other.date == cutover.date {
+      progress.has(other) == (other.open_day == cutover.open_day and other.ballot == cutover.ballot)
+    }
+  }
+
+  claim every other: Cutover {
+    if other.date == cutover.date { not progress.has(other) }
+  }
+
+  progress.add(cutover)
+}
+
+pub proof fn accepted_ballot_progress_is_in_the_past(
+  rotation: BallotRotation,
+  progress: Progress,
+  now: Moment,
+) {
+  require rotation.accepts(progress, now)
+
+  claim every cutover in rotation.cutovers {
+    if progress.has(cutover) { cutover.at <= now }
+  }
+
+  claim every cutover in rotation.cutovers {
+    progress.has(cutover) or every day: Date {
+      if progress.has_day(day) { day < cutover.date }
+    }
+  }
+}
+
+pub proof fn an_unchanged_ballot_is_accepted(
+  rotation: BallotRotation,
+  saved: Progress?,
+  start: Moment,
+  count: Size,
+  reported: Progress,
+  restart: Moment,
+) {
+  require rotation.accepts(saved, start), start <= restart
+  require count <= rotation.cutovers.size, is_advanced(reported, saved, rotation.cutovers[..count])
+  require every cutover in rotation.cutovers[..count] { cutover.at <= restart }
+
+  claim rotation.accepts(reported, restart)
+}
+
+// A RefusedBallotProgress has the day and the reason of a refusal like this one.
+pub fn cutting_back_clears_a_ballots_refusal(
+  rotation: BallotRotation,
+  edit progress: Progress,
+  refusal: RefusedProgress,
+  now: Moment,
+) {
+  proved require rotation.is_true_refusal(refusal, progress, now)
+
+  claim rotation.accepts(progress, now)
+  claim every cutover in rotation.cutovers {
+    progress.has(cutover) == (cutover.date < refusal.run_again_from)
+  }
+
+  // What's left is before a day that has begun, or before the first open day.
+  proof passed_days_have_begun(rotation, now)
+  prove every index, cutover in rotation.cutovers {
+    if index > 0 and cutover.date == refusal.run_again_from { cutover.at <= now }
+  }
+
+  progress.cut_back_before(refusal.run_again_from)
+}
