@@ -11,20 +11,22 @@ const first_retry_delay = 1s
 const longest_retry_delay = 1m
 
 // Something to do at each cutover, such as regenerating the ballot previews.
-pub type Handler<C = Cutover> { pub readonly name: Text, action: later fn(C) fails Failure }
+pub type HandlerFor<C> { pub readonly name: Text, action: later fn(C) fails Failure }
 
-pub type BallotHandler = Handler<BallotCutover>
+// With a default for C in place of this, a caller's `Handler.new<E>` would take E for C.
+pub type Handler = HandlerFor<Cutover>
+pub type BallotHandler = HandlerFor<BallotCutover>
 
 type Failure { reason: Text }
 
 // `action` may use ports, wait, and fail with anything that can be shown. It can run more than once
 // for a cutover, so it should be safe to repeat.
-pub fn Handler.new<C, E: Shown>(name: Str, action: concurrent fn(C) fails E) -> Handler<C> {
+pub fn HandlerFor.new<C, E: Shown>(name: Str, action: concurrent fn(C) fails E) -> HandlerFor<C> {
   from action
 
   claim result.name == name
 
-  Handler { name, action: cutover => action(cutover) catch e { fail Failure { reason: "{e}" } } }
+  HandlerFor { name, action: cutover => action(cutover) catch e { fail Failure { reason: "{e}" } } }
 }
 
 // One run of a handler that has ended. `attempt` counts from 1 at each cutover. `progress` is all
@@ -95,11 +97,11 @@ pub fn Rotation.run_handlers<E: Copy>(
   }
 
   // An action only gets a cutover that it owes, after the earlier ones, and never early.
-  claim before Handler<Cutover>.act(_, name, cutover) {
+  claim before HandlerFor<Cutover>.act(_, name, cutover) {
     @cutovers.has(cutover) and not is_done(cutover, saved.get(name))
   }
 
-  claim before Handler<Cutover>.act(_, name, cutover) {
+  claim before HandlerFor<Cutover>.act(_, name, cutover) {
     every earlier in @cutovers {
       earlier.date >= cutover.date
         or is_done(earlier, saved.get(name))
@@ -107,7 +109,9 @@ pub fn Rotation.run_handlers<E: Copy>(
     }
   }
 
-  claim before Handler<Cutover>.act(_, _, cutover) { clock.sleep_until(cutover.at) returned :woke }
+  claim before HandlerFor<Cutover>.act(_, _, cutover) {
+    clock.sleep_until(cutover.at) returned :woke
+  }
 
   // A restart skips what was reported as done, so a false report would lose a run.
   claim before tell<Cutover>(_, run) {
@@ -115,7 +119,7 @@ pub fn Rotation.run_handlers<E: Copy>(
   }
 
   // Nothing is run or reported unless all of the progress has been accepted.
-  claim before Handler.act(_, _, _) { Schedule.first_refusal returned none }
+  claim before HandlerFor.act(_, _, _) { Schedule.first_refusal returned none }
   claim before tell(_, _) { Schedule.first_refusal returned none }
 
   claim every Schedule.first_refusal(_, _, _, _) returned found {
@@ -123,7 +127,7 @@ pub fn Rotation.run_handlers<E: Copy>(
   }
 
   // Each step down is the only way to an action, so no run escapes the claims below.
-  claim never uses Handler.act except [run_in_order]
+  claim never uses HandlerFor.act except [run_in_order]
   claim run_all.calls.size <= 1
 
   // It never gives up by itself.
@@ -156,11 +160,11 @@ pub fn BallotRotation.run_handlers<E: Copy>(
     }
   }
 
-  claim before Handler<BallotCutover>.act(_, name, cutover) {
+  claim before HandlerFor<BallotCutover>.act(_, name, cutover) {
     @cutovers.has(cutover) and not is_done(cutover, saved.get(name))
   }
 
-  claim before Handler<BallotCutover>.act(_, name, cutover) {
+  claim before HandlerFor<BallotCutover>.act(_, name, cutover) {
     every earlier in @cutovers {
       earlier.date >= cutover.date
         or is_done(earlier, saved.get(name))
@@ -168,7 +172,7 @@ pub fn BallotRotation.run_handlers<E: Copy>(
     }
   }
 
-  claim before Handler<BallotCutover>.act(_, _, cutover) {
+  claim before HandlerFor<BallotCutover>.act(_, _, cutover) {
     clock.sleep_until(cutover.at) returned :woke
   }
 
@@ -176,7 +180,7 @@ pub fn BallotRotation.run_handlers<E: Copy>(
     run.outcome is not :succeeded or has_succeeded(run.handler, run.cutover)
   }
 
-  claim before Handler.act(_, _, _) { Schedule.first_refusal returned none }
+  claim before HandlerFor.act(_, _, _) { Schedule.first_refusal returned none }
   claim before tell(_, _) { Schedule.first_refusal returned none }
 
   claim every Schedule.first_refusal(_, _, _, _) returned found {
@@ -189,7 +193,7 @@ pub fn BallotRotation.run_handlers<E: Copy>(
     }
   }
 
-  claim never uses Handler.act except [run_in_order]
+  claim never uses HandlerFor.act except [run_in_order]
   claim run_all.calls.size <= 1
 
   claim if fails {
@@ -205,7 +209,7 @@ pub fn BallotRotation.run_handlers<E: Copy>(
 // Each handler has a task of its own, so one that's failing or waiting doesn't hold up the others.
 fn run_all<S: Schedule, E: Copy>(
   rotation: S,
-  handlers: [Handler<S.Cutover>],
+  handlers: [HandlerFor<S.Cutover>],
   saved: Map<Text, Progress>,
   report: concurrent fn(Run<S.Cutover>) fails E,
 ) fails E | RepeatedHandler | S.Refusal | Stopped {
@@ -252,16 +256,16 @@ fn run_all<S: Schedule, E: Copy>(
 
 fn run_in_order<S: Schedule, E>(
   rotation: S,
-  handler: Handler<S.Cutover>,
+  handler: HandlerFor<S.Cutover>,
   saved: Progress?,
   report: fn(Run<S.Cutover>) fails E,
 ) fails E | Stopped {
   claim if succeeds { is_finished(handler.name, rotation.cutovers(), saved) }
   claim if fails { tell failed _ or was_interrupted() }
-  claim never uses Handler.act except [run_until_success]
+  claim never uses HandlerFor.act except [run_until_success]
 
   // No other handler is run from here.
-  claim before Handler.act(_, name, _) { name == handler.name }
+  claim before HandlerFor.act(_, name, _) { name == handler.name }
 
   // No cutover's runs start until this handler has succeeded for each earlier one.
   claim before run_until_success<S.Cutover>(_, cutover) {
@@ -285,7 +289,7 @@ fn run_in_order<S: Schedule, E>(
   claim before tell<S.Cutover>(_, run) {
     any index, cutover in rotation.cutovers() {
       cutover == run.cutover
-        and is_advanced(
+        and is_advanced_by(
           run.progress,
           saved,
           rotation.cutovers()[..if run.outcome is :succeeded { index + 1 } else { index }],
@@ -299,7 +303,7 @@ fn run_in_order<S: Schedule, E>(
       position > 0 and earlier.date() <= rotation.cutovers()[position - 1].date()
     }
 
-    invariant is_advanced(progress, saved, rotation.cutovers()[..position])
+    invariant is_advanced_by(progress, saved, rotation.cutovers()[..position])
 
     if progress.has(cutover) { continue }
     run_until_success(handler, cutover, edit progress, report)
@@ -307,13 +311,13 @@ fn run_in_order<S: Schedule, E>(
 }
 
 fn run_until_success<C: DayStart, E>(
-  handler: Handler<C>,
+  handler: HandlerFor<C>,
   cutover: C,
   edit progress: Progress,
   report: fn(Run<C>) fails E,
 ) fails E | Stopped {
   claim if succeeds { is_settled(handler.name, cutover) }
-  claim never uses Handler.act except [run_once]
+  claim never uses HandlerFor.act except [run_once]
 
   // No run is early, or follows one that succeeded.
   claim before run_once<C>(_, given) {
@@ -334,10 +338,10 @@ fn run_until_success<C: DayStart, E>(
   }
 
   // The progress only gains this cutover, and only once it has succeeded.
-  claim if succeeds { is_advanced(progress, old progress, [cutover]) }
+  claim if succeeds { is_advanced_by(progress, old progress, [cutover]) }
   claim before tell<C>(_, run) {
     if run.outcome is :succeeded {
-      is_advanced(run.progress, old progress, [cutover])
+      is_advanced_by(run.progress, old progress, [cutover])
     } else {
       identical(run.progress, old progress)
     }
@@ -372,17 +376,19 @@ fn run_until_success<C: DayStart, E>(
   }
 }
 
-fn run_once<C: DayStart>(handler: Handler<C>, cutover: C) -> Outcome fails Stopped {
+fn run_once<C: DayStart>(handler: HandlerFor<C>, cutover: C) -> Outcome fails Stopped {
   // The outcome is what happened. A false success would lose a run, and a false failure repeat one.
   claim if succeeds and result is :succeeded { has_succeeded(handler.name, cutover) }
-  claim if succeeds and result is :failed(_) { Handler.act failed _ }
+  claim if succeeds and result is :failed(_) { HandlerFor.act failed _ }
   claim if succeeds and result is :panicked { act_isolated failed tasks.StopReport(_) }
-  claim Handler.act.calls.size <= 1
+  claim HandlerFor.act.calls.size <= 1
   claim before ending_of(_, _) { is_canceled returned false }
   claim if succeeds { ending_of returned :whole(result) }
 
   // A run that has started is only left without an outcome if it's cut short.
-  claim if fails { not Handler.act called or ending_of returned :cut_short(_) }
+  claim if fails {
+    not HandlerFor.act called or ending_of returned :cut_short(_)
+  }
 
   if is_canceled() { fail Stopped {} }
 
@@ -391,7 +397,7 @@ fn run_once<C: DayStart>(handler: Handler<C>, cutover: C) -> Outcome fails Stopp
   outcome
 }
 
-fn outcome_of<C: DayStart>(handler: Handler<C>, cutover: C) -> Outcome {
+fn outcome_of<C: DayStart>(handler: HandlerFor<C>, cutover: C) -> Outcome {
   act_isolated(handler, cutover) catch e {
     return match e {
       Failure(failure) => :failed(failure.reason)
@@ -404,7 +410,7 @@ fn outcome_of<C: DayStart>(handler: Handler<C>, cutover: C) -> Outcome {
 
 // Claims can name the calls of a method, but not those of a stored function, so only tests show
 // that this calls the action. Nor can they read a Handler in a call, so its name is passed too.
-fn Handler.act(self, name: Str, cutover: C) fails Failure {
+fn HandlerFor.act(self, name: Str, cutover: C) fails Failure {
   proved require name == @name
 
   @action(cutover)
@@ -422,18 +428,18 @@ fn read_clock() -> Moment { Clock.now() }
 
 fn is_canceled() -> Bool { tasks.is_canceled() }
 
-fn act_isolated<C: DayStart>(handler: Handler<C>, cutover: C) fails Failure | tasks.StopReport {
+fn act_isolated<C: DayStart>(handler: HandlerFor<C>, cutover: C) fails Failure | tasks.StopReport {
   tasks.isolated(() => handler.act(handler.name, cutover))
 }
 
-fn ending_of<C: DayStart>(handler: Handler<C>, cutover: C) -> tasks.Within<Outcome> {
+fn ending_of<C: DayStart>(handler: HandlerFor<C>, cutover: C) -> tasks.Within<Outcome> {
   tasks.within(forever, () => outcome_of(handler, cutover))
 }
 
 // The claims above are written in terms of these definitions.
 
 spec fn has_succeeded<C: DayStart>(name: Str, cutover: C) -> Bool {
-  Handler<C>.act(_, name, cutover) returned _
+  HandlerFor<C>.act(_, name, cutover) returned _
 }
 
 // Whether the handler has succeeded for this cutover, and that's been reported.
@@ -462,7 +468,11 @@ spec fn is_done<C: DayStart>(cutover: C, saved: Progress?) -> Bool {
 }
 
 // Whether `progress` has these cutovers, and is the same as `saved` for every other day.
-pub spec fn is_advanced<C: DayStart>(progress: Progress, saved: Progress?, cutovers: [C]) -> Bool {
+internal spec fn is_advanced_by<C: DayStart>(
+  progress: Progress,
+  saved: Progress?,
+  cutovers: [C],
+) -> Bool {
   (every cutover in cutovers { progress.has(cutover) })
     and (every day: Date {
       (any cutover in cutovers { cutover.date() == day })
@@ -470,6 +480,11 @@ pub spec fn is_advanced<C: DayStart>(progress: Progress, saved: Progress?, cutov
     })
     and keeps_other_days<Cutover, C>(progress, saved, cutovers)
     and keeps_other_days<BallotCutover, C>(progress, saved, cutovers)
+}
+
+// Importers' claims use this, and may give it an empty list, whose type couldn't be inferred above.
+pub spec fn is_advanced(progress: Progress, saved: Progress?, cutovers: [Cutover]) -> Bool {
+  is_advanced_by(progress, saved, cutovers)
 }
 
 spec fn keeps_other_days<Kept: DayStart, C: DayStart>(

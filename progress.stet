@@ -81,11 +81,11 @@ internal fn Progress.add<C: DayStart>(edit self, cutover: C) {
     @has_day(day) == ((old self).has_day(day) or day == cutover.date())
   }
 
-  // On that day it now has just this cutover, and none of the other kind.
+  // These have to hold for any C. proved.stet says what they mean for each kind of cutover.
   claim every other: Cutover {
     @has(other)
       == if other.date == cutover.date() {
-        other.published() == cutover.published()
+        other.is_published_as(cutover.published())
       } else {
         (old self).has(other)
       }
@@ -94,7 +94,7 @@ internal fn Progress.add<C: DayStart>(edit self, cutover: C) {
   claim every other: BallotCutover {
     @has(other)
       == if other.date == cutover.date() {
-        other.published() == cutover.published()
+        other.is_published_as(cutover.published())
       } else {
         (old self).has(other)
       }

@@ -10,7 +10,7 @@ import zone { Zone }
 import ./order { is_rotated }
 import ./rotation {
   BallotCutover, BallotRotation, Cutover, Progress, RefusedProgress, Rotation, Schedule, has_begun,
-  is_advanced, is_rotated_ballot,
+  is_advanced, is_advanced_by, is_rotated_ballot,
 }
 
 // Whether `date` is the latest that the clocks have shown by `moment`. That's just the local date,

@@ -35,8 +35,8 @@ pub proof fn ballot_follows_the_open_days(rotation: BallotRotation, today: Date,
 
   claim is_rotated_ballot(rotation.ballot_at(moment), rotation.contests, max(0, open_so_far - 1))
 
+  // Counting the cutovers that have passed is the same as counting the dates that have come.
   passed_by_date(rotation, today, moment)
-  count_same(rotation.cutovers, cutover => cutover.at <= moment, cutover => cutover.date <= today)
 }
 
 pub proof fn only_an_open_day_shifts_the_ballot(
@@ -55,6 +55,8 @@ pub proof fn only_an_open_day_shifts_the_ballot(
   claim rotation.ballot_at(first) == rotation.ballot_at(last)
 
   passed_by_date(rotation, first_date, first)
+
+  // With no open day in between, the same cutovers have passed by the later moment.
   passed_by_date(rotation, last_date, last)
 
   prove every cutover in rotation.cutovers { rotation.calendar.is_open(cutover.date) }
@@ -122,7 +124,8 @@ pub proof fn an_unchanged_ballot_is_accepted(
   restart: Moment,
 ) {
   require rotation.accepts(saved, start), start <= restart
-  require count <= rotation.cutovers.size, is_advanced(reported, saved, rotation.cutovers[..count])
+  require count <= rotation.cutovers.size,
+    is_advanced_by(reported, saved, rotation.cutovers[..count])
   require every cutover in rotation.cutovers[..count] { cutover.at <= restart }
 
   claim rotation.accepts(reported, restart)

@@ -20,7 +20,7 @@ pub spec fn is_trusted(
 ) -> Bool {
   rotation.accepts(progress, now)
     and not rotation.is_true_refusal(refusal, progress, now)
-    and is_advanced(progress, none, rotation.cutovers)
+    and is_advanced(progress, none, [])
 }
 
 test "a problem and a refusal can be taken apart in full" {
@@ -53,4 +53,13 @@ test "a handler's type doesn't have to be written" {
     handler = Handler.new("log", cutover => { _ = cutover.order })
     [handler]
   }, check)
+}
+
+test "the type that's written after Handler.new is its failure's" {
+  abc("UTC", "2020-10-19", "2020-10-20").run_handlers(
+    () => [
+      Handler.new<Problem>("log", cutover => if cutover.open_day > 2 { fail Problem.no_open_days }),
+    ],
+    check,
+  )
 }
