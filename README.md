@@ -1,6 +1,6 @@
 # rotation
 
-A Stet package that rotates the order of candidates on early-voting ballots, so that no name always comes first. On each open day the top name moves to the bottom: ABC, BCA, CAB. A *cutover* is the local midnight that starts an open day, and your handlers run at each one.
+A Stet package that rotates the order of candidates on early-voting ballots, so that no name always comes first. On each open day the top name moves to the bottom: ABC, BCA, CAB. A *cutover* is the local midnight that starts an open day, and your handlers run at each one. It rotates a whole ballot as one, or [a single contest](#rotating-one-contest).
 
 ## Using it
 
@@ -9,10 +9,14 @@ A Stet package that rotates the order of candidates on early-voting ballots, so 
 Then put `may use Clock, Timer, tasks, clock.sleep_until` below the package's entry in your package.stet.
 
 ```stet
-import elections/rotation { Calendar, Handler, Rotation }
+import elections/rotation { Ballot, BallotHandler, BallotRotation, Calendar, Contest }
 import io
 import time { Date }
 import tzdata
+
+fn listing(ballot: Ballot) -> Text {
+  ballot.contests.map(contest => "{contest.title}: {contest.lines.join(", ")}\n").join("")
+}
 
 fn main() {
   calendar = Calendar {
@@ -22,58 +26,73 @@ fn main() {
   }
 
   zone = tzdata.load("America/Chicago") else panic("tzdata has Chicago")
-  mayor = Rotation.new(["Alvarez", "Brooks", "Chen"], calendar, zone)
-  Console.print("In force now: {mayor.order_at(Clock.now())}")
+  contests: List<Contest> = [
+    Contest { title: "Mayor", base_order: ["Alvarez", "Brooks"], fixed_lines: ["Write-in"] },
+    Contest { title: "Council", base_order: ["Chen", "Diaz", "Evans"] },
+    Contest { title: "Measure 1", fixed_lines: ["Yes", "No"] },
+  ]
+
+  election = BallotRotation.new(contests, calendar, zone)
+
+  // This voter lives outside the council's district.
+  Console.print(listing(election.ballot_at(Clock.now()).only(["Mayor", "Measure 1"])))
 
   // These dates have passed, so the handler catches up at once. With yours, it waits for midnight.
-  mayor.run_handlers(
-    () => [Handler.new("log", cutover => io.write_stdout("{cutover.date}: {cutover.order}\n"))],
+  election.run_handlers(
+    () => [BallotHandler.new("log", cutover => io.write_stdout(listing(cutover.ballot)))],
     run => if run.outcome is not :succeeded { Log.line("{run.handler}: {run.outcome}") },
   )
 }
 ```
 
-That program saves nothing, so each start runs the handler from the first day again. [demo/main.stet](demo/main.stet) is a fuller one, which carries on where it left off. Build it with `stet build demo/main.stet -o tmp/demo`, and run `tmp/demo`.
+That program saves nothing, so each start runs the handler from the first day again. [demo/main.stet](demo/main.stet) is a fuller one, which carries on where it left off. Build it with `stet build demo/main.stet -o tmp/demo`, and run `tmp/demo`. If you ran it when it had one contest, remove the folder rotation-demo first, or it refuses that progress.
 
 | Call | What it does |
 |-|-|
-| `Rotation.new(base_order, calendar, zone)` | Works out the schedule, or fails with a `Problem`. |
-| `order_at(moment)` | Returns the order in force. Before the first open day that's the base order, and on a closed day or after the last, it's the latest open day's. |
-| `cutovers` | Lists every `Cutover { open_day, date, at, order }`. |
+| `Contest { title, base_order, fixed_lines }` | Describes a contest. Its names rotate, and its fixed lines stay below them. Either list may be left out. |
+| `BallotRotation.new(contests, calendar, zone)` | Works out the schedule. It fails with a `BallotProblem` for the first wrong contest, or else with a `Problem` for the calendar. |
+| `ballot_at(moment)` | Returns the `Ballot { contests }` in force, where each is a `ContestLines { title, lines }`. Before the first open day that's the first day's, and on a closed day or after the last, it's the latest open day's. |
+| `ballot.only(titles)` | Returns just those contests, once each and in ballot order, or fails with the first `UnknownContest { title }`. |
+| `cutovers` | Lists every `BallotCutover { open_day, date, at, ballot }`. |
 | `cutovers_after(moment)` | Lists the ones that are still to come. |
 | `latest_cutover(moment)` | Returns the last one that has passed, if any has. |
-| `Handler.new(name, action)` | Makes a handler, whose action may wait, use ports and fail. Call it inside the function that you pass to `run_handlers`. |
-| `run_handlers(handlers, report, saved)` | Runs every handler for every cutover, and returns after the last. It calls `report` after each run. If its task is canceled first, it fails with `Stopped`. |
+| `BallotHandler.new(name, action)` | Makes a handler, whose action may wait, use ports and fail. Call it inside the function that you pass to `run_handlers`. |
+| `run_handlers(handlers, report, saved)` | Runs every handler for every cutover, and returns after the last. It calls `report` with a `BallotRun` after each run. If its task is canceled first, it fails with `Stopped`. |
 | `"{run.progress}"` | Gives what the handler has succeeded for, as one line of text to save. |
 | `Progress.parse(text)` | Loads that, or returns none if it's damaged. A date that an earlier version saved counts as damaged. |
 | `progress.cut_back_before(day)` | Forgets that day and the later ones, so that the handler runs for them again. |
 
+A `BallotProblem` is `:no_contests`, `:repeated_title(title)`, `:no_lines(title)` or `:repeated_name(title, name)`.
+
 - **Make handlers safe to repeat.** A run that fails or panics is retried until it succeeds, and the next start repeats one that was cut short by a stop, or wasn't saved before a crash. Each handler has its own task, so one that's failing or waiting holds up only itself.
 - **Put a limit on any wait that could hang,** since a run has none. This action fails after 30 s, and so is retried. It needs `import tasks`.
   ```stet
-  Handler.new("sites", cutover => {
+  BallotHandler.new("sites", cutover => {
     :whole(_) = tasks.within(30s, () => notify_sites(cutover)) else fail NoAnswer {}
   })
   ```
 - **Have an action fail if its work wasn't done.** One that returns counts as a success, and isn't retried. So log with `io.write_stdout`, since `Console.print` can lose a line without failing.
 - **In a long computation,** call `tasks.yield_now()` often. The handlers share one thread, so the others can't run until you do.
 - **To survive a restart,** have `report` save `run.progress` after each run that succeeded, and pass each handler's latest in `saved`, by its name. If `report` fails, `run_handlers` stops and fails in the same way. A stop gives `report` 5 s to finish, and only then interrupts it.
-- **To add an emergency closure,** stop the handlers, make a new Rotation with that day closed, and run them again with their saved progress. If that changes a ballot that they've already published, the start is refused.
+- **To add an emergency closure,** stop the handlers, make a new rotation with that day closed, and run them again with their saved progress. If that changes a ballot that they've already published, the start is refused.
+- **Progress holds every line of every day.** With 100 contests of 21 lines, that's 1 to 5 MB for each handler after 45 days, and each save writes all of it.
 
 ## When a start is refused
-Before any handler runs, `run_handlers` fails with `RefusedProgress { handler, run_again_from, reason }` if a handler's progress is wrong:
+Before any handler runs, `run_handlers` fails with `RefusedBallotProgress { handler, run_again_from, reason, titles }` if a handler's progress is wrong:
 
 | `reason` | What's wrong | `run_again_from` |
 |-|-|-|
-| `:schedule_differs` | The schedule has a cutover, on or before the latest saved day, that the handler hasn't succeeded for with the same date, open-day number and order. | The first such cutover's day |
+| `:schedule_differs` | The schedule has a cutover, on or before the latest saved day, that the handler hasn't succeeded for with the same date, open-day number and ballot. | The first such cutover's day |
 | `:ahead_of_clock` | The latest saved day hasn't begun in the schedule's zone, and isn't before the first open day. | The latest open day that has begun, or else the first open day |
 | `:both` | Both of those. | The earlier of the two |
+
+`titles` says where to look, and is in the refusal's text too. It compares the first such cutover's ballot with the one that the handler published for that date. It lists the contests that are new or whose lines differ, and then those that are gone. It's empty if the schedule doesn't differ, if the handler published no whole ballot for that date, or if only the day's number or the order of the contests has changed.
 
 First check the schedule and the clock, since the mistake may be there. If they're right, cut that handler's progress back, save it, and start again. The handler then runs from that day on. A refusal names one handler, so the next start may name another.
 
 ```stet
 var saved = load_progress()
-mayor.run_handlers(handlers, record, saved) catch RefusedProgress(refusal) {
+election.run_handlers(handlers, record, saved) catch RefusedBallotProgress(refusal) {
   // Someone has to say that the schedule and the clock are right, as with a flag.
   if is_approved {
     edit progress = saved[refusal.handler]
@@ -90,15 +109,33 @@ mayor.run_handlers(handlers, record, saved) catch RefusedProgress(refusal) {
 - **Closing the latest days after their runs is accepted,** and runs nothing. What was published for them stays on show until the next cutover.
 - **Damaged progress can't be cut back.** Delete it, and the handler runs from the first day.
 
+## Rotating one contest
+`Rotation.new(["Alvarez", "Brooks", "Chen"], calendar, zone)` rotates one list of names by the same rules, or fails with a `Problem`. It has the same calls, with these names:
+
+| A whole ballot | One contest |
+|-|-|
+| `ballot_at(moment)` | `order_at(moment)`, which returns the names |
+| `BallotCutover` | `Cutover { open_day, date, at, order }` |
+| `BallotHandler` and `BallotRun` | `Handler` and `Run` |
+| `RefusedBallotProgress` | `RefusedProgress { handler, run_again_from, reason }` |
+
+Both use `Progress`, but a run of one kind never counts as a run of the other. So if you move to a whole ballot during an election, each handler is refused until it's cut back.
+
 ## What's proved
-These rely on what Stet's time, zone and task libraries promise.
+These rely on what Stet's time, zone and task libraries promise. Each holds for one contest and for a whole ballot, where "order" means every contest's.
 
 **The schedule**
 - The order on the k-th open day is the base order rotated by k − 1, and the order at any moment is a permutation of the base order. Nobody is first twice before everyone has been first once.
-- Once `Rotation.new` has accepted a calendar, each open day has exactly one cutover, at the first instant that the zone's clocks show its date, and no other day has one. That holds for any zone, whatever its clocks skip or repeat.
-- `Rotation.new` refuses only the cases in [NOTES.md](NOTES.md), such as an open day that the zone skips altogether. The `Problem` that it gives is one that your input really has.
+- Once `new` has accepted a calendar, each open day has exactly one cutover, at the first instant that the zone's clocks show its date, and no other day has one. That holds for any zone, whatever its clocks skip or repeat.
+- `new` refuses only the cases in [NOTES.md](NOTES.md), such as an open day that the zone skips altogether. The problem that it gives is one that your input really has.
 - The order only changes when an open day begins. If the clocks fall back across midnight, the new day's order stays.
 - `latest_cutover` and `cutovers_after` split the schedule exactly at the moment that they're given.
+
+**A whole ballot**
+- Every ballot has the contests in the order given, all rotated for the same day. Each one's names are as they'd be if it stood alone, and its fixed lines follow them unchanged.
+- A `BallotProblem` is the first thing that's wrong with the first wrong contest, and comes before any problem with the calendar. Which name it gives, if a contest repeats several, is only tested.
+- `only` returns just the contests that were asked for, in ballot order, or fails with the first unknown title.
+- A refusal's titles are the ones described above.
 
 **The handlers,** for any number of handlers, days and retries
 - If `run_handlers` returns, the handlers' names differ, each has succeeded for every cutover that its saved progress doesn't have, and each of those successes has been reported.
@@ -107,7 +144,7 @@ These rely on what Stet's time, zone and task libraries promise.
 - Retries never give up. `run_handlers` only fails if a name is repeated, progress is refused, `report` fails, or it meets a cancel or a deadline. The pause before a retry is a minute at most.
 
 **Saved progress**
-- A handler only skips a cutover that its progress has with the same date, number and order, and whose time had come at the start.
+- A handler only skips a cutover that its progress has with the same date, number and order, and whose time had come at the start. A run for one contest never counts for a whole ballot, or the reverse.
 - A start is refused in just the cases in the table above, with the first such handler in the list, and the right day and reason. Nothing has been run or reported by then.
 - Cutting back to before the refusal's day clears it, and leaves just that day and the later ones to run.
 - A report's progress is what was saved, plus the cutovers that have succeeded since. A restart accepts it, if the schedule is the same and the clock hasn't gone back.
@@ -115,15 +152,18 @@ These rely on what Stet's time, zone and task libraries promise.
 No index or sum in the package's own code can go out of range, apart from the 64-bit count of attempts.
 
 ### Where the proofs stop
-- **At your action.** They follow a handler as far as `Handler.act`, and "succeeded" means that this returned. That it calls the action which you registered, and passes on its failure, is only tested.
+- **At your action.** They follow a handler as far as `HandlerFor.act`, and "succeeded" means that this returned. That it calls the action which you registered, and passes on its failure, is only tested.
 - **At your list of handlers.** One line takes the list from your function and hands it on. That it hands on all of it is proved for actions that use no ports. For others that line is only tested, and the proofs are about the list that it hands on.
 - **At `report` and the task library.** One-line helpers call `report`, read the clock, sleep, catch a panic, and look for a cancel. The proofs are about the calls of those helpers, and what's in them is only tested. It's also only tested that your `report` is handed down to them unchanged, that a stop lets it finish, and that the package sets no deadline of its own.
 - **At time passing.** Nothing proves that a wait or a run ever ends, or that a run starts promptly. It's only tested that the package waits for nothing but cutovers and those pauses.
 
 ## What's only tested
+Both kinds share the code that runs the handlers. The longest calendars, the most handlers, jumps of the clock and the real clock are only tried with one contest.
 - That each action gets the right calls at the right times, and `report` the right runs. They're compared with a timetable, for up to 2,000 handlers, ten years of open days, an outage of 69 days and a run of 83 days.
 - The exact delays between retries, the text of a failure or a refusal, and how panics, cancels and jumps of the clock are handled.
 - That handlers don't hold each other up, and carry on correctly after a crash or a stop. One script also waits for a midnight on the real clock, and another restarts after 2,025 years of open days.
 - That progress reads back from its text, and that damage is refused. The text has a CRC-32, which catches accidents and not forgery.
+- That five handlers catch up on 45 days of 100 contests in under 10 s, saving to a file after each run.
+- That a program for one contest still builds, and its saved progress still loads.
 - Real zones' clock changes. The results are only as current as the zone that you pass in.
 - The demo.
