@@ -1,7 +1,8 @@
 # Notes
 
 ## Open questions
-None.
+1. When should a handler run if the clocks skip its time? Rule 5 says that it still has to. For now it runs as they jump, so 02:30 runs at 03:00. If they jump from 23:00 to midnight, as in Nuuk, 23:30 runs at that midnight.
+2. And if they show its time twice? For now it runs once, at the first. Its time has then passed, as a day has once begun, so a start or a retry in the repeated hour doesn't wait for the second.
 
 ## Rules that must always hold
 1. On the k-th open day, the ballot has the base order rotated by k − 1 positions.
@@ -18,6 +19,9 @@ None.
 12. On a whole ballot, each contest's names are in the order that they'd have that day if it stood alone, and its fixed lines follow them as given. The contests keep their order, and no ballot mixes two days' orders.
 13. Every rule here about one contest's cutovers, retries and restarts holds for a whole ballot too.
 14. A program that rotates one contest builds unchanged and gives the same answers, and the progress that it has saved still loads.
+15. A handler never starts on a cutover before its time on that cutover's day.
+16. A handler's time changes nothing for any other handler, or in the schedule. It's no part of its progress, and has no say in whether a start is refused.
+17. A program that gives no time builds unchanged, its handlers run at the cutovers, and the progress that it has saved still loads.
 
 ## Other rules
 - The first name goes to the bottom, and the rest move up: ABC, BCA, CAB.
@@ -32,10 +36,12 @@ None.
 - A calendar is refused if it has no open day, or has one outside the years 1 to 9998, where the time zone library's guarantees end.
 - An open day that the zone skips altogether, as Samoa skipped 2011-12-30, is refused. The office has to list it as closed.
 - Closures may be repeated or out of order, and those outside the period are ignored.
-- Retries never give up. The first comes after 1 s, and the delay doubles up to a minute. An action's panic counts as a failed run, unless it's in a shared value's `edit` method or an `atomic` block. That ends the program, and so does a panic in `report`.
+- A handler's time is an hour and a minute, from 00:00 to 23:59, by the clocks of the rotation's zone. No handler runs with any other. 00:00 is the same as no time.
+- A handler is due for a cutover at the first instant that the clocks reach its time on that day, or at the cutover if it has no time. If it starts later than that, or is still busy with an earlier day, it runs as soon as it can, whatever the time of day.
+- Retries never give up. The first comes after 1 s, and the delay doubles up to a minute, even past midnight. An action's panic counts as a failed run, unless it's in a shared value's `edit` method or an `atomic` block. That ends the program, and so does a panic in `report`.
 - A run has no time limit, so an action that hangs is never retried or reported.
 - A handler that's failing or waiting holds up only its own later runs. They all share one thread, so one that's computing holds up the others until it waits, ends or calls `tasks.yield_now()`.
-- If the clock jumps past a cutover, its runs start within a minute. If it's set back before one, a retry waits for that cutover again.
+- If the clock jumps past the instant that a run is due, it starts within a minute. If it's set back before that instant, a retry waits for it again.
 - A run that's cut short by a cancel or a deadline doesn't count as done. It isn't reported either, though one that then panics may be reported as a panic.
 - Handlers' names have to differ, since their progress is saved by name.
 - A repeated handler name is refused before any progress is. If several handlers' progress is wrong, the first in the list is named. Progress under a name that no handler has is ignored.
