@@ -11,7 +11,11 @@ const first_retry_delay = 1s
 const longest_retry_delay = 1m
 
 // Something to do at each cutover, such as regenerating the ballot previews.
-pub type HandlerFor<C> { pub readonly name: Text, action: later fn(C) fails Failure }
+pub type HandlerFor<C> {
+  pub readonly name: Text,
+  pub readonly time: TimeOfDay? = none,
+  action: later fn(C) fails Failure,
+}
 
 // With a default for C in place of this, a caller's `Handler.new<E>` would take E for C.
 pub type Handler = HandlerFor<Cutover>
@@ -24,9 +28,18 @@ type Failure { reason: Text }
 pub fn HandlerFor.new<C, E: Shown>(name: Str, action: concurrent fn(C) fails E) -> HandlerFor<C> {
   from action
 
-  claim result.name == name
+  claim result.name == name and result.time is none
 
   HandlerFor { name, action: cutover => action(cutover) catch e { fail Failure { reason: "{e}" } } }
+}
+
+// Has the handler run at this time on each open day, by the clocks of the rotation's zone, in place
+// of midnight. If the clocks skip that time it runs when they jump, and if they show it twice it
+// runs at the first.
+pub fn HandlerFor.at(take self, hour: Hour, minute: MinuteOrSecond) -> HandlerFor<C> {
+  claim result.name == old @name and result.time == TimeOfDay { hour, minute, second: 0, ms: 0 }
+
+  HandlerFor { ..self, time: TimeOfDay { hour, minute, second: 0, ms: 0 } }
 }
 
 // One run of a handler that has ended. `attempt` counts from 1 at each cutover. `progress` is all
@@ -68,7 +81,8 @@ pub RepeatedHandler is Shown {
 }
 
 // Runs each handler for every cutover, in date order, and returns once all of them have succeeded
-// for the last. Cutovers that have already passed are run at once.
+// for the last. A run is due at its cutover, or at the handler's time that day if it has one. Those
+// that are already due are run at once.
 //
 // `report` is called after each run, and that handler waits for it. If it fails, the handlers are
 // canceled, and this fails in the same way. A cancel gives `report` 5 s to finish.
@@ -306,13 +320,14 @@ fn run_in_order<S: Schedule, E>(
     invariant is_advanced_by(progress, saved, rotation.cutovers()[..position])
 
     if progress.has(cutover) { continue }
-    run_until_success(handler, cutover, edit progress, report)
+    run_until_success(handler, cutover, rotation.zone(), edit progress, report)
   }
 }
 
 fn run_until_success<C: DayStart, E>(
   handler: HandlerFor<C>,
   cutover: C,
+  zone: Zone,
   edit progress: Progress,
   report: fn(Run<C>) fails E,
 ) fails E | Stopped {
@@ -322,7 +337,7 @@ fn run_until_success<C: DayStart, E>(
   // No run is early, or follows one that succeeded.
   claim before run_once<C>(_, given) {
     given == cutover
-      and last clock.sleep_until(cutover.at()) returned :woke
+      and last clock.sleep_until(due_at(cutover, handler.time, zone)) returned :woke
       and not run_once returned :succeeded
   }
 
@@ -358,10 +373,11 @@ fn run_until_success<C: DayStart, E>(
   claim before run_once(_, _) { pause.calls.size == run_once.calls.size }
   claim before pause(delay) { delay <= 1m }
 
+  due = due_at(cutover, handler.time, zone)
   var attempt = 1
   loop {
-    // A retry waits for the cutover too, in case the clock has been set back.
-    :woke = clock.sleep_until(cutover.at()) else fail Stopped {}
+    // A retry waits for that too, in case the clock has been set back.
+    :woke = clock.sleep_until(due) else fail Stopped {}
     outcome = run_once(handler, cutover)
     if outcome is :succeeded { progress.add(cutover) }
 
@@ -374,6 +390,12 @@ fn run_until_success<C: DayStart, E>(
     :woke = pause(delay) else fail Stopped {}
     attempt += 1
   }
+}
+
+// Returns when a handler with this time, or with none, may start on the cutover.
+fn due_at<C: DayStart>(cutover: C, time: TimeOfDay?, zone: Zone) -> Moment {
+  given = time else return cutover.at()
+  first_reaching(cutover.date(), given, cutover.at(), zone)
 }
 
 fn run_once<C: DayStart>(handler: HandlerFor<C>, cutover: C) -> Outcome fails Stopped {

@@ -10,9 +10,10 @@ must only panic explicitly
 
 part ballot, ballot_rotation, handlers, refusal, schedule
 
-import time { Date }
+import time { Date, Hour, MinuteOrSecond, TimeOfDay }
 import zone { Zone }
 import ./calendar
+import ./due { first_reaching }
 import ./order { is_rotated, rotated }
 import ./progress { Published }
 
