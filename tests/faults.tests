@@ -181,3 +181,38 @@ test "wherever a whole ballot's handlers are stopped, no work is lost or repeate
   ) succeeds
   for name in names { expect World.work_of(name) == [1, 2, 3, 4] }
 }
+
+// Its work shows whether it was started before `due`.
+fn unreliable_from(name: Str, due: Moment) -> BallotHandler {
+  BallotHandler.new(name, cutover => {
+    if cutover.open_day == 4 and Clock.now() < due { World.work("early", cutover.open_day) }
+    work_unreliably(name, cutover.open_day)
+  })
+}
+
+test "handlers with different times do every day's work, and no crash or retry makes one early"
+    with World = Records {}, Clock = FakeClock { ms: last_evening.ms() } {
+  rotation = whole_ballot()
+  midnight = rotation.cutovers[3].at
+
+  // The clock could be set back just after the package reads it, and before the action does.
+  simulate(except: [:clock_jump], () => sim.with_crashes(() => {
+    expect rotation.run_handlers(
+      () => [
+        unreliable_from("previews", midnight),
+        unreliable_from("sites", midnight + 1m).at(0, 1),
+        unreliable_from("log", midnight + 2m).at(0, 2),
+      ],
+      save,
+      World.saved(),
+    ) succeeds
+  }))
+
+  expect World.work_of("early").is_empty()
+  for name in names {
+    var days = World.work_of(name)
+    days.dedup()
+    expect days == [1, 2, 3, 4]
+    expect World.saved().get(name) == progress_of(rotation.cutovers)
+  }
+}

@@ -3,10 +3,12 @@
 
 import clock { FakeClock }
 import rotation {
-  BallotCutover, BallotHandler, BallotRotation, Calendar, Contest, Cutover, Handler, Outcome,
-  Progress, RefusedProgress, Rotation, Run,
+  BallotCutover, BallotHandler, BallotRotation, Calendar, Contest, Cutover, Handler, HandlerFor,
+  Outcome, Progress, RefusedProgress, Rotation, Run,
 }
 import tasks
+import time { Hour, MinuteOrSecond, TimeOfDay }
+import zone { LocalTime, Zone }
 import ../samples { council, day, measure, moment, progress_of, zone_named }
 
 type OpenDay = Int where 0 <= it <= 45
@@ -15,12 +17,14 @@ type Hours = Int where 0 <= it <= 2_000
 
 // How one handler behaves. On `bad_day` it fails `failures` times, and on `slow_day` each run takes
 // `hours`. It's already done through `saved_day`. There's no open day 0, so that means never.
+// `time` is its hour and minute, if it has any.
 data Plan {
   saved_day: OpenDay = 0,
   bad_day: OpenDay = 0,
   failures: Failures = 0,
   slow_day: OpenDay = 0,
   hours: Hours = 0,
+  time: (Hour, MinuteOrSecond)? = none,
 }
 
 // The calls that one handler's action got, and the runs that were reported under its name. Times
@@ -79,17 +83,31 @@ fn follow(plan: Plan, name: Str, cutover: Cutover) {
   if cutover.open_day == plan.bad_day and tries <= plan.failures { fail Down {} }
 }
 
+fn timed<C>(take handler: HandlerFor<C>, plan: Plan) -> HandlerFor<C> {
+  if plan.time is some((hour, minute)) { handler.at(hour, minute) } else { handler }
+}
+
 fn handler_for(name: Str, plan: Plan) -> Handler {
-  Handler.new(name, cutover => follow(plan, name, cutover))
+  timed(Handler.new(name, cutover => follow(plan, name, cutover)), plan)
+}
+
+// When the clocks first show the plan's time on the cutover's day.
+fn planned_start(plan: Plan, cutover: Cutover, zone: Zone) -> Moment {
+  (hour, minute) = plan.time else return cutover.at
+  wall = LocalTime { date: cutover.date, time: TimeOfDay { hour, minute, second: 0, ms: 0 } }
+  match zone.to_moment(wall) {
+    :unique(first) | :ambiguous(first, _) => first
+    :skipped(..) => panic("the election's clocks skip no time")
+  }
 }
 
 const first_delays: List<Duration> = [1s, 2s, 4s, 8s, 16s, 32s]
 
 // What should happen to one handler. That doesn't depend on the others.
-fn timetable(plan: Plan, cutovers: [Cutover], start: Moment) -> History {
+fn timetable(plan: Plan, cutovers: [Cutover], zone: Zone, start: Moment) -> History {
   var history = History {}, now = start
   for cutover in cutovers[plan.saved_day..] {
-    now = max(now, cutover.at)
+    now = max(now, planned_start(plan, cutover, zone))
     failures = if cutover.open_day == plan.bad_day { plan.failures } else { 0 }
     for attempt in 1..=failures + 1 {
       history.calls.push((cutover, now.seconds()))
@@ -136,7 +154,7 @@ fn expect_timetable(rotation: Rotation, take plans: List<Plan>) {
   expect run_plans(rotation, names, plans, saved) succeeds
 
   for n, plan in plans {
-    expect Office.history(names[n]) == timetable(plan, rotation.cutovers, start)
+    expect Office.history(names[n]) == timetable(plan, rotation.cutovers, rotation.zone, start)
   }
 }
 
@@ -151,6 +169,21 @@ test "a dozen handlers each keep to their own timetable for 45 days" {
       failures: n,
       slow_day: 4 * n,
       hours: 5 * n,
+    }),
+  )
+}
+
+test "so does a handler for each hour of the day, beside one that has no time" {
+  Clock.ms = (election().cutovers[30].at + 12h).ms()
+  expect_timetable(
+    election(),
+    [Plan {}] + List.filled_by(24, n => Plan {
+      saved_day: 28 + n % 4,
+      bad_day: 32 + n % 3,
+      failures: 5 * n,
+      slow_day: 32 + n % 5,
+      hours: 2 * n,
+      time: (n, 59 - n),
     }),
   )
 }
@@ -204,7 +237,7 @@ fn flattened(cutover: BallotCutover) -> Cutover {
 }
 
 fn ballot_handler_for(name: Str, plan: Plan) -> BallotHandler {
-  BallotHandler.new(name, cutover => follow(plan, name, flattened(cutover)))
+  timed(BallotHandler.new(name, cutover => follow(plan, name, flattened(cutover))), plan)
 }
 
 test "a whole ballot's handlers keep to the same timetables" (
@@ -238,7 +271,7 @@ test "a whole ballot's handlers keep to the same timetables" (
   )
 
   for n, plan in in_the_past {
-    var expected = timetable(plan, rotation.cutovers.map(flattened), start)
+    var expected = timetable(plan, rotation.cutovers.map(flattened), rotation.zone, start)
     expected.progress = expected.progress.map(_ => progress_of(rotation.cutovers))
     expect Office.history("{n}") == expected
   }
