@@ -123,8 +123,8 @@ pub fn Rotation.run_handlers<E: Copy>(
     }
   }
 
-  claim before HandlerFor<Cutover>.act(_, _, cutover) {
-    clock.sleep_until(cutover.at) returned :woke
+  claim before HandlerFor<Cutover>.act(_, _, cutover, time) {
+    any clock.sleep_until(until, _) returned :woke { is_when_due(until, cutover, time, @zone) }
   }
 
   // A restart skips what was reported as done, so a false report would lose a run.
@@ -186,8 +186,8 @@ pub fn BallotRotation.run_handlers<E: Copy>(
     }
   }
 
-  claim before HandlerFor<BallotCutover>.act(_, _, cutover) {
-    clock.sleep_until(cutover.at) returned :woke
+  claim before HandlerFor<BallotCutover>.act(_, _, cutover, time) {
+    any clock.sleep_until(until, _) returned :woke { is_when_due(until, cutover, time, @zone) }
   }
 
   claim before tell<BallotCutover>(_, run) {
@@ -237,6 +237,11 @@ fn run_all<S: Schedule, E: Copy>(
   // None has a second task, which would repeat its runs.
   claim if succeeds { run_in_order.calls.size == handlers.size }
 
+  // Each one keeps the time that it was given.
+  claim before HandlerFor.act(_, name, _, time) {
+    any handler in handlers { handler.name == name and handler.time == time }
+  }
+
   // Handlers are refused only for sharing a name or for their progress. The other claims can tell
   // them apart by their names.
   spec has_own_names = has_no_repeats(handlers.map(handler => handler.name))
@@ -279,7 +284,7 @@ fn run_in_order<S: Schedule, E>(
   claim never uses HandlerFor.act except [run_until_success]
 
   // No other handler is run from here.
-  claim before HandlerFor.act(_, name, _) { name == handler.name }
+  claim before HandlerFor.act(_, name, _, time) { name == handler.name and time == handler.time }
 
   // No cutover's runs start until this handler has succeeded for each earlier one.
   claim before run_until_success<S.Cutover>(_, cutover) {
@@ -394,6 +399,11 @@ fn run_until_success<C: DayStart, E>(
 
 // Returns when a handler with this time, or with none, may start on the cutover.
 fn due_at<C: DayStart>(cutover: C, time: TimeOfDay?, zone: Zone) -> Moment {
+  claim if 1 <= cutover.date().year <= 9998
+      and is_first_instant(cutover.at(), cutover.date(), zone) {
+    is_when_due(result, cutover, time, zone)
+  }
+
   given = time else return cutover.at()
   first_reaching(cutover.date(), given, cutover.at(), zone)
 }
@@ -431,9 +441,10 @@ fn outcome_of<C: DayStart>(handler: HandlerFor<C>, cutover: C) -> Outcome {
 }
 
 // Claims can name the calls of a method, but not those of a stored function, so only tests show
-// that this calls the action. Nor can they read a Handler in a call, so its name is passed too.
-fn HandlerFor.act(self, name: Str, cutover: C) fails Failure {
-  proved require name == @name
+// that this calls the action. Nor can they read a Handler in a call, so its name and its time are
+// passed too.
+fn HandlerFor.act(self, name: Str, cutover: C, time: TimeOfDay?) fails Failure {
+  proved require name == @name, time == @time
 
   @action(cutover)
 }
@@ -451,7 +462,7 @@ fn read_clock() -> Moment { Clock.now() }
 fn is_canceled() -> Bool { tasks.is_canceled() }
 
 fn act_isolated<C: DayStart>(handler: HandlerFor<C>, cutover: C) fails Failure | tasks.StopReport {
-  tasks.isolated(() => handler.act(handler.name, cutover))
+  tasks.isolated(() => handler.act(handler.name, cutover, handler.time))
 }
 
 fn ending_of<C: DayStart>(handler: HandlerFor<C>, cutover: C) -> tasks.Within<Outcome> {
@@ -459,6 +470,17 @@ fn ending_of<C: DayStart>(handler: HandlerFor<C>, cutover: C) -> tasks.Within<Ou
 }
 
 // The claims above are written in terms of these definitions.
+
+// Whether `moment` is the first at which the zone's clocks reach this time on the cutover's day, or
+// with no time, is the cutover itself. Either way, it's never before the cutover.
+spec fn is_when_due<C: DayStart>(moment: Moment, cutover: C, time: TimeOfDay?, zone: Zone) -> Bool {
+  given = time else return moment == cutover.at()
+  cutover.at() <= moment
+    and has_reached(moment, cutover.date(), given, zone)
+    and every earlier: Moment {
+      if earlier < moment { not has_reached(earlier, cutover.date(), given, zone) }
+    }
+}
 
 spec fn has_succeeded<C: DayStart>(name: Str, cutover: C) -> Bool {
   HandlerFor<C>.act(_, name, cutover) returned _

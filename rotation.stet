@@ -13,7 +13,7 @@ part ballot, ballot_rotation, handlers, refusal, schedule
 import time { Date, Hour, MinuteOrSecond, TimeOfDay }
 import zone { Zone }
 import ./calendar
-import ./due { first_reaching }
+import ./due { first_reaching, has_reached }
 import ./order { is_rotated, rotated }
 import ./progress { Published }
 
