@@ -1,6 +1,6 @@
 # rotation
 
-A Stet package that rotates the order of candidates on early-voting ballots, so that no name always comes first. On each open day the top name moves to the bottom: ABC, BCA, CAB. A *cutover* is the local midnight that starts an open day, and your handlers run at each one. It rotates a whole ballot as one, or [a single contest](#rotating-one-contest).
+A Stet package that rotates the order of candidates on early-voting ballots, so that no name always comes first. On each open day the top name moves to the bottom: ABC, BCA, CAB. A *cutover* is the local midnight that starts an open day, and your handlers run at each one, or [at a time of day](#running-a-handler-at-a-time-of-day) that you give them. It rotates a whole ballot as one, or [a single contest](#rotating-one-contest).
 
 ## Using it
 
@@ -57,6 +57,7 @@ That program saves nothing, so each start runs the handler from the first day ag
 | `cutovers_after(moment)` | Lists the ones that are still to come. |
 | `latest_cutover(moment)` | Returns the last one that has passed, if any has. |
 | `BallotHandler.new(name, action)` | Makes a handler, whose action may wait, use ports and fail. Call it inside the function that you pass to `run_handlers`. |
+| `handler.at(hour, minute)` | Returns that handler with a time of day, at which it runs in place of midnight. |
 | `run_handlers(handlers, report, saved)` | Runs every handler for every cutover, and returns after the last. It calls `report` with a `BallotRun` after each run. If its task is canceled first, it fails with `Stopped`. |
 | `"{run.progress}"` | Gives what the handler has succeeded for, as one line of text to save. |
 | `Progress.parse(text)` | Loads that, or returns none if it's damaged. A date that an earlier version saved counts as damaged. |
@@ -76,6 +77,26 @@ A `BallotProblem` is `:no_contests`, `:repeated_title(title)`, `:no_lines(title)
 - **To survive a restart,** have `report` save `run.progress` after each run that succeeded, and pass each handler's latest in `saved`, by its name. If `report` fails, `run_handlers` stops and fails in the same way. A stop gives `report` 5 s to finish, and only then interrupts it.
 - **To add an emergency closure,** stop the handlers, make a new rotation with that day closed, and run them again with their saved progress. If that changes a ballot that they've already published, the start is refused.
 - **Progress holds every line of every day.** With 100 contests of 21 lines, that's 1 to 5 MB for each handler after 45 days, and each save writes all of it.
+
+## Running a handler at a time of day
+Put `.at(hour, minute)` after the handler. The time is from 00:00 to 23:59, by the clocks of the rotation's zone. Here the previews are made at midnight, and the polling sites are told at 06:00:
+
+```stet
+election.run_handlers(
+  () => [
+    BallotHandler.new("preview", write_preview),
+    BallotHandler.new("sites", notify_sites).at(6, 0),
+  ],
+  record,
+  load_progress(),
+)
+```
+
+- **The ballot in force still changes at midnight.** The handler gets the same cutover as any other, so until it runs, what it last published is the previous open day's.
+- **The time is the earliest that a run can start.** A handler that's started late, is still busy with an earlier day or is retrying runs as soon as it can, even at night. So if a job must never overlap a backup, have its action check for one and fail.
+- **Each open day gets its one run, whatever the clocks do.** If they skip the time, it runs when they jump, so 02:30 becomes 03:00. If they show the time twice, it runs at the first.
+- **You can add, change or remove a time between starts.** It isn't saved in the progress, and has no say in whether a start is refused.
+- **No other time can be given.** The numbers are a `time.Hour` and a `time.MinuteOrSecond`, so `.at(24, 0)` doesn't build. Check numbers from a setting with `time.Hour.of(n)` and `time.MinuteOrSecond.of(n)`, or one that's out of range panics before any handler runs.
 
 ## When a start is refused
 Before any handler runs, `run_handlers` fails with `RefusedBallotProgress { handler, run_again_from, reason, titles }` if a handler's progress is wrong:
@@ -139,12 +160,13 @@ These rely on what Stet's time, zone and task libraries promise. Each holds for 
 
 **The handlers,** for any number of handlers, days and retries
 - If `run_handlers` returns, the handlers' names differ, each has succeeded for every cutover that its saved progress doesn't have, and each of those successes has been reported.
-- A handler doesn't start on a cutover until it has succeeded for all the earlier ones that its saved progress doesn't have, and has waited for that cutover's time. It never repeats a saved run, or one that succeeded in the same call of `run_handlers`, or goes back to a day before either.
+- A handler doesn't start on a cutover until it has succeeded for all the earlier ones that its saved progress doesn't have. It never repeats a saved run, or one that succeeded in the same call of `run_handlers`, or goes back to a day before either.
+- Before each run or retry, a handler waits for the first instant at which the zone's clocks have reached its time on that cutover's day, or for the cutover if it has no time. That's never before the cutover, and holds for any zone.
 - Each run that isn't cut short is reported once, before that handler's next, with its handler's name, its cutover and its attempt. It's only reported as a success, a failure or a panic if that's how it ended.
 - Retries never give up. `run_handlers` only fails if a name is repeated, progress is refused, `report` fails, or it meets a cancel or a deadline. The pause before a retry is a minute at most.
 
 **Saved progress**
-- A handler only skips a cutover that its progress has with the same date, number and order, and whose time had come at the start. A run for one contest never counts for a whole ballot, or the reverse.
+- A handler only skips a cutover that its progress has with the same date, number and order, and whose day had begun at the start. A run for one contest never counts for a whole ballot, or the reverse.
 - A start is refused in just the cases in the table above, with the first such handler in the list, and the right day and reason. Nothing has been run or reported by then.
 - Cutting back to before the refusal's day clears it, and leaves just that day and the later ones to run.
 - A report's progress is what was saved, plus the cutovers that have succeeded since. A restart accepts it, if the schedule is the same and the clock hasn't gone back.
@@ -155,12 +177,13 @@ No index or sum in the package's own code can go out of range, apart from the 64
 - **At your action.** They follow a handler as far as `HandlerFor.act`, and "succeeded" means that this returned. That it calls the action which you registered, and passes on its failure, is only tested.
 - **At your list of handlers.** One line takes the list from your function and hands it on. That it hands on all of it is proved for actions that use no ports. For others that line is only tested, and the proofs are about the list that it hands on.
 - **At `report` and the task library.** One-line helpers call `report`, read the clock, sleep, catch a panic, and look for a cancel. The proofs are about the calls of those helpers, and what's in them is only tested. It's also only tested that your `report` is handed down to them unchanged, that a stop lets it finish, and that the package sets no deadline of its own.
-- **At time passing.** Nothing proves that a wait or a run ever ends, or that a run starts promptly. It's only tested that the package waits for nothing but cutovers and those pauses.
+- **At time passing.** Nothing proves that a wait or a run ever ends, or that a run starts promptly. It's only tested that the package waits for nothing but those instants and pauses. A clock that's set back just after a wait has ended isn't noticed.
 
 ## What's only tested
-Both kinds share the code that runs the handlers. The longest calendars, the most handlers, jumps of the clock and the real clock are only tried with one contest.
+Both kinds share the code that runs the handlers. The longest calendars, the most handlers, jumps of the clock past midnight and the real clock are only tried with one contest.
 - That each action gets the right calls at the right times, and `report` the right runs. They're compared with a timetable, for up to 2,000 handlers, ten years of open days, an outage of 69 days and a run of 83 days.
 - The exact delays between retries, the text of a failure or a refusal, and how panics, cancels and jumps of the clock are handled.
+- That a handler's time changes nothing for the others, and that it runs no later than it has to. Times of day are compared with a clerk who watches the clock, around every zone's changes in 2024.
 - That handlers don't hold each other up, and carry on correctly after a crash or a stop. One script also waits for a midnight on the real clock, and another restarts after 2,025 years of open days.
 - That progress reads back from its text, and that damage is refused. The text has a CRC-32, which catches accidents and not forgery.
 - That five handlers catch up on 45 days of 100 contests in under 10 s, saving to a file after each run.
