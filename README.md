@@ -159,9 +159,9 @@ These rely on what Stet's time, zone and task libraries promise. Each holds for 
 - A refusal's titles are the ones described above.
 
 **The handlers,** for any number of handlers, days and retries
-- If `run_handlers` returns, the handlers' names differ, each has succeeded for every cutover that its saved progress doesn't have, and each of those successes has been reported.
-- A handler doesn't start on a cutover until it has succeeded for all the earlier ones that its saved progress doesn't have. It never repeats a saved run, or one that succeeded in the same call of `run_handlers`, or goes back to a day before either.
-- Before each run or retry, a handler waits for the first instant at which the zone's clocks have reached its time on that cutover's day, or for the cutover if it has no time. That's never before the cutover, and holds for any zone.
+- If `run_handlers` returns, the handlers' names differ, and each has succeeded for every cutover, now or in its saved progress. Each new success has been reported.
+- A handler doesn't start on a cutover until it has succeeded for all the earlier ones. It never repeats a success, or goes back to a day before one. A success from an earlier start only counts if it's in the saved progress.
+- A handler doesn't start on a cutover until the zone's clocks have reached its time on that day, or midnight if it has no time. That's never before the cutover, in any zone. That a retry waits again, if the clock has been set back, is only tested.
 - Each run that isn't cut short is reported once, before that handler's next, with its handler's name, its cutover and its attempt. It's only reported as a success, a failure or a panic if that's how it ended.
 - Retries never give up. `run_handlers` only fails if a name is repeated, progress is refused, `report` fails, or it meets a cancel or a deadline. The pause before a retry is a minute at most.
 
@@ -171,13 +171,13 @@ These rely on what Stet's time, zone and task libraries promise. Each holds for 
 - Cutting back to before the refusal's day clears it, and leaves just that day and the later ones to run.
 - A report's progress is what was saved, plus the cutovers that have succeeded since. A restart accepts it, if the schedule is the same and the clock hasn't gone back.
 
-No index or sum in the package's own code can go out of range, apart from the 64-bit count of attempts.
+No index or sum in the package's own code can go out of range, apart from the 64-bit count of attempts. Nothing is proved about memory, and a calendar of thousands of years can run out of it.
 
 ### Where the proofs stop
-- **At your action.** They follow a handler as far as `HandlerFor.act`, and "succeeded" means that this returned. That it calls the action which you registered, and passes on its failure, is only tested.
-- **At your list of handlers.** One line takes the list from your function and hands it on. That it hands on all of it is proved for actions that use no ports. For others that line is only tested, and the proofs are about the list that it hands on.
-- **At `report` and the task library.** One-line helpers call `report`, read the clock, sleep, catch a panic, and look for a cancel. The proofs are about the calls of those helpers, and what's in them is only tested. It's also only tested that your `report` is handed down to them unchanged, that a stop lets it finish, and that the package sets no deadline of its own.
-- **At time passing.** Nothing proves that a wait or a run ever ends, or that a run starts promptly. It's only tested that the package waits for nothing but those instants and pauses. A clock that's set back just after a wait has ended isn't noticed.
+- **At your action.** It's only tested that a run calls the action which you registered, and counts as failed if that fails.
+- **At your list of handlers.** The proofs start once the package has taken the list from your function. That it takes every handler, with the time that you gave it, is only tested.
+- **At `report` and the task library.** The one-line helpers that call your `report`, read the clock, sleep, catch a panic and look for a cancel are only tested. It's also only tested that each report reaches your `report`, that a stop lets it finish, and that the package sets no deadline of its own.
+- **At time passing.** Nothing proves that a wait or a run ever ends, or that a run starts promptly. It's only tested that the package waits for nothing but a handler's time and the pause before a retry. A clock that's set back just after a wait has ended isn't noticed.
 
 ## What's only tested
 Both kinds share the code that runs the handlers. The longest calendars, the most handlers, jumps of the clock past midnight and the real clock are only tried with one contest.
