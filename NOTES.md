@@ -1,9 +1,5 @@
 # Notes
 
-## Open questions
-1. When should a handler run if the clocks skip its time? Rule 5 says that it still has to. For now it runs as they jump, so 02:30 runs at 03:00. If they jump from 23:00 to midnight, as in Nuuk, 23:30 runs at that midnight.
-2. And if they show its time twice? For now it runs once, at the first. Its time has then passed, as a day has once begun, so a start or a retry in the repeated hour doesn't wait for the second.
-
 ## Rules that must always hold
 1. On the k-th open day, the ballot has the base order rotated by k − 1 positions.
 2. Every ballot has every candidate exactly once.
@@ -38,6 +34,8 @@
 - Closures may be repeated or out of order, and those outside the period are ignored.
 - A handler's time is an hour and a minute, from 00:00 to 23:59, by the clocks of the rotation's zone. No handler runs with any other. 00:00 is the same as no time.
 - A handler is due for a cutover at the first instant that the clocks reach its time on that day, or at the cutover if it has no time. If it starts later than that, or is still busy with an earlier day, it runs as soon as it can, whatever the time of day.
+- A time that the clocks skip runs as they jump, so 02:30 runs at 03:00. If they jump from 23:00 to midnight, as in Nuuk, 23:30 runs at that midnight.
+- A time that the clocks show twice runs once, from the first. It has then passed, so a start or a retry in the repeated hour doesn't wait for the second.
 - Retries never give up. The first comes after 1 s, and the delay doubles up to a minute, even past midnight. An action's panic counts as a failed run, unless it's in a shared value's `edit` method or an `atomic` block. That ends the program, and so does a panic in `report`.
 - A run has no time limit, so an action that hangs is never retried or reported.
 - A handler that's failing or waiting holds up only its own later runs. They all share one thread, so one that's computing holds up the others until it waits, ends or calls `tasks.yield_now()`.
