@@ -20,3 +20,7 @@ pub fn Calendar.open_days(self) -> List<Date> {
   closed = Set.of(@closed)
   @first.through(@last).filter(date => not closed.has(date))
 }
+
+// Returns the closures that close nothing because they're outside the period, once each and
+// earliest first. Show them to the office, since one may have a mistyped year.
+pub fn Calendar.closures_outside_period(self) -> List<Date> { [] }

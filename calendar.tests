@@ -1,4 +1,4 @@
-import ./samples { day }
+import ./samples { abc, day, three_contests, whole_ballot }
 
 test "the open days include both ends, and leave out the closures" {
   calendar = Calendar {
@@ -24,4 +24,33 @@ test "a closure that's repeated or outside the period closes nothing more" {
 
 test "a period that ends before it starts has no open days" {
   expect Calendar { first: day("2027-11-02"), last: day("2027-11-01") }.open_days().is_empty()
+}
+
+fn expect_election(closed: [Str], outside: [Str], cutovers: [Text]) {
+  one = abc("America/Chicago", "2026-10-29", "2026-11-02", closed)
+  expect one.calendar.closures_outside_period() == outside.map(day)
+  expect whole_ballot(three_contests(), closed).calendar.closures_outside_period()
+    == outside.map(day)
+  expect one.cutovers.map(each => "{each.date.day} {each.order.join("")}") == cutovers
+}
+
+test "a closure inside the period isn't listed" {
+  expect_election(["2026-10-31"], [], ["29 ABC", "30 BCA", "1 CAB", "2 ABC"])
+}
+
+test "a closure with the wrong year is listed, and closes nothing" {
+  expect_election(["2025-10-31"], ["2025-10-31"], ["29 ABC", "30 BCA", "31 CAB", "1 ABC", "2 BCA"])
+}
+
+test "the closures outside the period are listed once each, in date order" {
+  expect_election(
+    ["2026-11-03", "2026-10-29", "2026-10-28", "2026-11-02", "2026-11-03", "2025-10-31"],
+    ["2025-10-31", "2026-10-28", "2026-11-03"],
+    ["30 ABC", "31 BCA", "1 CAB"],
+  )
+}
+
+test "every closure is outside a period that ends before it starts" {
+  closed: List<Date> = [day("2027-11-01"), day("2027-11-02")]
+  expect Calendar { first: closed[1], last: closed[0], closed }.closures_outside_period() == closed
 }
