@@ -23,4 +23,14 @@ pub fn Calendar.open_days(self) -> List<Date> {
 
 // Returns the closures that close nothing because they're outside the period, once each and
 // earliest first. Show them to the office, since one may have a mistyped year.
-pub fn Calendar.closures_outside_period(self) -> List<Date> { [] }
+pub fn Calendar.closures_outside_period(self) -> List<Date> {
+  claim every date: Date {
+    result.has(date) == (@closed.has(date) and not (@first <= date <= @last))
+  }
+
+  claim every i in 0..result.size {
+    every j in 0..i { result[j] < result[i] }
+  }
+
+  []
+}

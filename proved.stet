@@ -9,8 +9,8 @@ import time { Date }
 import zone { Zone }
 import ./order { is_rotated }
 import ./rotation {
-  BallotCutover, BallotRotation, Cutover, Progress, RefusedProgress, Rotation, Schedule, has_begun,
-  is_advanced, is_advanced_by, is_rotated_ballot,
+  BallotCutover, BallotRotation, Calendar, Cutover, Progress, RefusedProgress, Rotation, Schedule,
+  has_begun, is_advanced, is_advanced_by, is_rotated_ballot,
 }
 
 // Whether `date` is the latest that the clocks have shown by `moment`. That's just the local date,
@@ -20,6 +20,17 @@ pub spec fn is_today(date: Date, moment: Moment, zone: Zone) -> Bool {
     and every earlier: Moment {
       if earlier <= moment { zone.to_local(earlier).date <= date }
     }
+}
+
+// No closure goes unnoticed. Either it takes away a day that would have had a cutover, or the
+// office is told of it, and never both.
+pub proof fn each_closure_closes_a_day_or_is_listed(calendar: Calendar, closure: Date) {
+  require calendar.closed.has(closure)
+
+  spec closes_a_day = Calendar { ..calendar, closed: [] }.open_days().has(closure)
+    and not calendar.open_days().has(closure)
+
+  claim closes_a_day != calendar.closures_outside_period().has(closure)
 }
 
 // Only the number of open days so far decides the order, however long each of them was.
