@@ -25,6 +25,11 @@ fn main() {
     closed: [Date { year: 2024, month: 11, day: 2 }],
   }
 
+  // One of these may have a mistyped year.
+  for date in calendar.closures_outside_period() {
+    Log.line("warning: the closure {date} is outside the voting period, so it closes nothing")
+  }
+
   zone = tzdata.load("America/Chicago") else panic("tzdata has Chicago")
   contests: List<Contest> = [
     Contest { title: "Mayor", base_order: ["Alvarez", "Brooks"], fixed_lines: ["Write-in"] },
@@ -49,6 +54,7 @@ That program saves nothing, so each start runs the handler from the first day ag
 
 | Call | What it does |
 |-|-|
+| `calendar.closures_outside_period()` | Lists the closures that are before `first` or after `last`, once each and in date order. They're accepted, so you can pass the whole year's, but they close nothing. |
 | `Contest { title, base_order, fixed_lines }` | Describes a contest. Its names rotate, and its fixed lines stay below them. Either list may be left out. |
 | `BallotRotation.new(contests, calendar, zone)` | Works out the schedule. It fails with a `BallotProblem` for the first wrong contest, or else with a `Problem` for the calendar. |
 | `ballot_at(moment)` | Returns the `Ballot { contests }` in force, where each is a `ContestLines { title, lines }`. Before the first open day that's the first day's, and on a closed day or after the last, it's the latest open day's. |
@@ -65,6 +71,7 @@ That program saves nothing, so each start runs the handler from the first day ag
 
 A `BallotProblem` is `:no_contests`, `:repeated_title(title)`, `:no_lines(title)` or `:repeated_name(title, name)`.
 
+- **Check the closures.** One that's mistyped leaves its day open, so the later days get the wrong order. Warn of those outside the period, as above. A wrong date inside the period can't be noticed, so have someone compare `cutovers` with the official calendar.
 - **Make handlers safe to repeat.** A run that fails or panics is retried until it succeeds, and the next start repeats one that was cut short by a stop, or wasn't saved before a crash. Each handler has its own task, so one that's failing or waiting holds up only itself.
 - **Put a limit on any wait that could hang,** since a run has none. This action fails after 30 s, and so is retried. It needs `import tasks`.
   ```stet
@@ -149,6 +156,7 @@ These rely on what Stet's time, zone and task libraries promise. Each holds for 
 - The order on the k-th open day is the base order rotated by k − 1, and the order at any moment is a permutation of the base order. Nobody is first twice before everyone has been first once.
 - Once `new` has accepted a calendar, each open day has exactly one cutover, at the first instant that the zone's clocks show its date, and no other day has one. That holds for any zone, whatever its clocks skip or repeat.
 - `new` refuses only the cases in [NOTES.md](NOTES.md), such as an open day that the zone skips altogether. The problem that it gives is one that your input really has.
+- A closure either closes a day of the period or is listed by `closures_outside_period`, and never both. That list has nothing else, and is in date order with no repeats.
 - The order only changes when an open day begins. If the clocks fall back across midnight, the new day's order stays.
 - `latest_cutover` and `cutovers_after` split the schedule exactly at the moment that they're given.
 
@@ -189,4 +197,4 @@ Both kinds share the code that runs the handlers. The longest calendars, the mos
 - That five handlers catch up on 45 days of 100 contests in under 10 s, saving to a file after each run.
 - That a program for one contest still builds, and its saved progress still loads.
 - Real zones' clock changes. The results are only as current as the zone that you pass in.
-- The demo.
+- The demo, and this page's examples.

@@ -32,5 +32,5 @@ pub fn Calendar.closures_outside_period(self) -> List<Date> {
     every j in 0..i { result[j] < result[i] }
   }
 
-  []
+  Set.of(@closed).keys().filter(date => date < @first or @last < date).sorted()
 }

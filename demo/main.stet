@@ -20,6 +20,11 @@ fn main() {
     closed: [Date { year: 2024, month: 11, day: 2 }],
   }
 
+  // One of these may have a mistyped year.
+  for date in calendar.closures_outside_period() {
+    Log.line("warning: the closure {date} is outside the voting period, so it closes nothing")
+  }
+
   zone = tzdata.load("America/Chicago") else panic("tzdata has Chicago")
   contests: List<Contest> = [
     Contest {
