@@ -1,4 +1,4 @@
-import system { FakeDisk, FakeLog, FakeStdout }
+import system { FakeDisk, FakeLog, FakeStdout, FileOwner, OpenFile, Overwrite }
 import tasks
 import ../samples { abc, day, measure, progress_of, zone_named }
 
@@ -133,4 +133,113 @@ test "a closed pipe ends the demo, with the line still owed"
   tasks.each_index(1, _ => { _ = main() })
   expect Stdout.out.utf8_lossy() == schedule
   expect load_progress().get("log") is none
+}
+
+// How often each file has been saved, or that's been tried.
+shared port Saves = Tally { add, count }
+
+type Tally { counts: Map<Text, Int> = Map() }
+
+fn Tally.add(edit self, file: Str) { @counts.increment(file) }
+
+fn Tally.count(self, file: Str) -> Int { @counts.get(file) else 0 }
+
+// Passes each save on to the fake disk, except those in `failing`. That has a file's name, and
+// which of its saves fails, counting from 1.
+type UnsteadyDisk { failing: List<(Text, Int)> = [] }
+
+fn UnsteadyDisk.refuses(self, name: [u8]) -> Bool {
+  file = name.utf8_lossy()
+  Saves.add(file)
+  @failing.has((file, Saves.count(file)))
+}
+
+UnsteadyDisk is Disk {
+  fn draft(self, folder: OpenFile, name: [u8], overwrite: Overwrite, mode: Int?) -> Disk.draft {
+    if @refuses(name) { :failed(:full) } else { Disk.draft(folder, name, overwrite, mode) }
+  }
+
+  fn draft_like(
+    self,
+    folder: OpenFile,
+    name: [u8],
+    overwrite: Overwrite,
+    like: OpenFile,
+    owner: FileOwner,
+  ) -> Disk.draft_like {
+    if @refuses(name) { return :failed(:full) }
+    Disk.draft_like(folder, name, overwrite, like, owner)
+  }
+
+  forward open,
+    open_like,
+    open_to_change,
+    open_above,
+    save_target,
+    draft_in_turn,
+    create_to_replace,
+    publish,
+    copy_range,
+    read_at,
+    read_at_yielding,
+    write_at,
+    sync,
+    sync_yielding,
+    resize,
+    reserve,
+    truncate_and_reopen,
+    size,
+    stat_file,
+    lock,
+    is_locked,
+    sync_parent,
+    unlink,
+    keep_open,
+    free_space,
+    close,
+    real_path
+}
+
+// What one start of the demo did. `previews` is how many it wrote.
+data Start { code: Int, output: Text, previews: Int, logged: List<Text> }
+
+fn start_with(failing: List<(Text, Int)>) -> Start {
+  Log.lines.clear()
+  var stdout = FakeStdout.new()
+  with Saves = Tally {}, Disk = UnsteadyDisk { failing } {
+    code = with Stdout, Console = edit stdout { main() }
+    Start {
+      code,
+      output: stdout.out.utf8_lossy(),
+      previews: Saves.count("preview.txt"),
+      logged: Log.lines,
+    }
+  }
+}
+
+const dates: List<Text> = ["2024-10-31", "2024-11-01", "2024-11-03", "2024-11-04"]
+
+fn Start.failed_saves(self, handler: Str) -> List<Text> {
+  @logged.filter_map(line => {
+    try dates.first_where(
+      date => line.starts_with("couldn't save the progress of {handler} for {date}: ")
+    )
+  })
+}
+
+test "if none of the log's saves work, both handlers finish, and then the demo fails" {
+  first = start_with([("log", 1), ("log", 2), ("log", 3), ("log", 4)])
+  expect io.read_text("rotation-demo/preview.txt") == preview
+  expect first.output == schedule + log and first.previews == 4
+  expect first.failed_saves("log") == dates and first.failed_saves("preview").is_empty()
+  expect first.code == 1
+  expect start_with([]) == Start { code: 0, output: schedule + log, previews: 0, logged: [] }
+}
+
+test "a failed save is logged, and the next good one makes up for it" {
+  first = start_with([("log", 2)])
+  expect first.output == schedule + log and first.previews == 4
+  expect first.failed_saves("log") == ["2024-11-01"] and first.logged.size == 1
+  expect first.code == 0
+  expect start_with([]) == Start { code: 0, output: schedule, previews: 0, logged: [] }
 }

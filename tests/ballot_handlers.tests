@@ -155,6 +155,20 @@ test "a report that fails stops the handlers" {
   expect Office.take_calls().size == 1
 }
 
+test "a report that fails on a later day stops every handler, and its failure is passed on" {
+  Clock.ms = local("10-29T12:00:00").ms()
+  expect whole_ballot().run_handlers(
+    () => [publisher("log"), publisher("notice").at(6, 0)],
+    run => if run.cutover.date == day("2026-10-30") { fail Down {} },
+  ) fails Down {}
+
+  expect Office.take_calls().sorted() == [
+    "log 10-29 12:00:00 for 29 {day_1}",
+    "log 10-30 00:00:00 for 30 {day_2}",
+    "notice 10-29 12:00:00 for 29 {day_1}",
+  ]
+}
+
 test "an unchanged restart carries on with the next cutover" {
   run_through("11-01")
   expect start(whole_ballot(), local("11-01T12:00:00")) == ["preview 11-02 00:00:00 for 2 {day_4}"]
