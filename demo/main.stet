@@ -78,6 +78,9 @@ fn log_ballot(cutover: BallotCutover) {
 
 // Each handler has a file of its own, since their runs can end at the same time.
 fn record(run: BallotRun) {
+  // A report that failed would stop every handler.
+  claim succeeds
+
   match run.outcome {
     :succeeded => io.save("{folder}/progress/{run.handler}", "{run.progress}")
     :failed(reason) => Log.line("{run.handler} failed for {run.cutover.date}: {reason}")

@@ -243,3 +243,26 @@ test "a failed save is logged, and the next good one makes up for it" {
   expect first.code == 0
   expect start_with([]) == Start { code: 0, output: schedule, previews: 0, logged: [] }
 }
+
+// Returns any of a handler's four saves, as those that are to fail.
+fn some_saves() -> List<Int> { [1, 2, 3, 4].filter(_ => each(false, true)) }
+
+fn last_good_save(failing: [Int]) -> Int { [1, 2, 3, 4].last_where(n => not failing.has(n)) else 0 }
+
+test "whichever saves fail, every run happens, and only those after the last good save are repeated" {
+  logs = some_saves()
+  previews = some_saves()
+  first = start_with(logs.map(n => ("log", n)) + previews.map(n => ("preview", n)))
+  expect first.output == schedule + log and first.previews == 4
+  expect io.read_text("rotation-demo/preview.txt") == preview
+  expect first.failed_saves("log") == logs.map(n => dates[n - 1])
+  expect first.failed_saves("preview") == previews.map(n => dates[n - 1])
+  expect first.code == if logs.has(4) or previews.has(4) { 1 } else { 0 }
+
+  expect start_with([]) == Start {
+    code: 0,
+    output: schedule + log.lines()[last_good_save(logs)..].map(line => "{line}\n").join(""),
+    previews: 4 - last_good_save(previews),
+    logged: [],
+  }
+}
