@@ -38,6 +38,7 @@
 - A time that the clocks skip runs as they jump, so 02:30 runs at 03:00. If they jump from 23:00 to midnight, as in Nuuk, 23:30 runs at that midnight.
 - A time that the clocks show twice runs once, from the first. It has then passed, so a start or a retry in the repeated hour doesn't wait for the second.
 - Retries never give up. The first comes after 1 s, and the delay doubles up to a minute, even past midnight. An action's panic counts as a failed run, unless it's in a shared value's `edit` method or an `atomic` block. That ends the program, and so does a panic in `report`.
+- A failed save isn't tried again until that handler's next success. If its last one failed, the demo exits with 1 once every handler has finished.
 - A run has no time limit, so an action that hangs is never retried or reported.
 - A handler that's failing or waiting holds up only its own later runs. They all share one thread, so one that's computing holds up the others until it waits, ends or calls `tasks.yield_now()`.
 - If the clock jumps past the instant that a run is due, it starts within a minute. If it's set back before that instant, a retry waits for it again.

@@ -81,9 +81,31 @@ A `BallotProblem` is `:no_contests`, `:repeated_title(title)`, `:no_lines(title)
   ```
 - **Have an action fail if its work wasn't done.** One that returns counts as a success, and isn't retried. So log with `io.write_stdout`, since `Console.print` can lose a line without failing.
 - **In a long computation,** call `tasks.yield_now()` often. The handlers share one thread, so the others can't run until you do.
-- **To survive a restart,** have `report` save `run.progress` after each run that succeeded, and pass each handler's latest in `saved`, by its name. If `report` fails, `run_handlers` stops and fails in the same way. A stop gives `report` 5 s to finish, and only then interrupts it.
+- **To survive a restart,** [save each handler's progress](#saving-progress).
 - **To add an emergency closure,** stop the handlers, make a new rotation with that day closed, and run them again with their saved progress. If that changes a ballot that they've already published, the start is refused.
 - **Progress holds every line of every day.** With 100 contests of 21 lines, that's 1 to 5 MB for each handler after 45 days, and each save writes all of it.
+
+## Saving progress
+Have `report` save `run.progress` after each run that succeeded, and pass each handler's latest in `saved`, by its name, as the demo's `load_progress` does. Use this `record` as your `report`. It needs `import io`, `BallotRun`, and a `const folder: Path` in which you've made the folder progress.
+
+```stet
+fn record(run: BallotRun) {
+  if run.outcome is not :succeeded {
+    Log.line("{run.handler} for {run.cutover.date}: {run.outcome}")
+    return
+  }
+
+  save_progress(run) catch e {
+    Log.line("couldn't save the progress of {run.handler} for {run.cutover.date}: {e}")
+  }
+}
+
+// Each handler has a file of its own, since their runs can end at the same time.
+fn save_progress(run: BallotRun) { io.save("{folder}/progress/{run.handler}", "{run.progress}") }
+```
+
+- **Log a failed save, and don't fail.** If `report` fails, every handler stops, and `run_handlers` fails in the same way. A progress has every day so far, so that handler's next good save makes up for it. Until then, a restart repeats the runs that weren't saved. The demo also ends as a failure if a handler's last save failed.
+- **A stop gives `report` 5 s to finish,** and only then interrupts it.
 
 ## Running a handler at a time of day
 Put `.at(hour, minute)` after the handler. The time is from 00:00 to 23:59, by the clocks of the rotation's zone. Here the previews are made at midnight, and the polling sites are told at 06:00:
@@ -197,4 +219,4 @@ Both kinds share the code that runs the handlers. The longest calendars, the mos
 - That five handlers catch up on 45 days of 100 contests in under 10 s, saving to a file after each run.
 - That a program for one contest still builds, and its saved progress still loads.
 - Real zones' clock changes. The results are only as current as the zone that you pass in.
-- The demo, and this page's examples.
+- This page's examples, and the demo, of which it's only proved that its `report` never fails.

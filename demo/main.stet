@@ -52,6 +52,9 @@ fn main() {
     record,
     load_progress(),
   )
+
+  unsaved = Unsaved.handlers()
+  if not unsaved.is_empty() { fail UnsavedProgress { handlers: unsaved } }
 }
 
 fn summary(ballot: Ballot) -> Text {
@@ -76,15 +79,47 @@ fn log_ballot(cutover: BallotCutover) {
   io.write_stdout(line) catch io.Error { reason: :closed, .. } { tasks.quit(closed_pipe_code) }
 }
 
-// Each handler has a file of its own, since their runs can end at the same time.
 fn record(run: BallotRun) {
   // A report that failed would stop every handler.
   claim succeeds
 
   match run.outcome {
-    :succeeded => io.save("{folder}/progress/{run.handler}", "{run.progress}")
+    :succeeded => {
+      save_progress(run) catch e {
+        Log.line("couldn't save the progress of {run.handler} for {run.cutover.date}: {e}")
+        Unsaved.add(run.handler)
+        return
+      }
+
+      // The progress has every day so far, so this makes up for any save that failed.
+      Unsaved.remove(run.handler)
+    }
     :failed(reason) => Log.line("{run.handler} failed for {run.cutover.date}: {reason}")
     :panicked => Log.line("{run.handler} panicked for {run.cutover.date}")
+  }
+}
+
+// Each handler has a file of its own, since their runs can end at the same time.
+fn save_progress(run: BallotRun) { io.save("{folder}/progress/{run.handler}", "{run.progress}") }
+
+// The handlers whose latest save failed.
+shared port Unsaved = HandlerNames { add, remove, handlers }
+
+default Unsaved = HandlerNames {}
+
+type HandlerNames { names: Set<Text> = Set() }
+
+fn HandlerNames.add(edit self, name: Str) { @names.add(name) }
+
+fn HandlerNames.remove(edit self, name: Str) { @names.swap_remove(name) }
+
+fn HandlerNames.handlers(self) -> List<Text> { @names.keys().sorted() }
+
+data UnsavedProgress { handlers: List<Text> }
+
+UnsavedProgress is Shown {
+  fn text(self) -> Text {
+    "the last save failed for {@handlers.join(" and ")}, so the next start will repeat some runs"
   }
 }
 

@@ -46,3 +46,62 @@ for source in first.stet demo.stet; do
   sed "s/closed: \[.*\]/$mistyped/" $source | run
   expect_file log "warning: the closure 2023-11-02 $warning\nwarning: the closure 2025-11-02 $warning\n"
 done
+
+# The other examples, in a program for the election from October 29 to November 2, 2024. Its main is
+# on standard input.
+run_with_examples() {
+  {
+    cat << 'END'
+import elections/rotation {
+  BallotCutover, BallotHandler, BallotRotation, BallotRun, Calendar, Contest, Progress,
+  RefusedBallotProgress,
+}
+import io
+import tasks
+import time { Date }
+import tzdata
+
+const folder: Path = "office"
+
+fn new_election() -> BallotRotation {
+  calendar = Calendar {
+    first: Date { year: 2024, month: 10, day: 29 },
+    last: Date { year: 2024, month: 11, day: 2 },
+    closed: [Date { year: 2024, month: 10, day: 31 }],
+  }
+
+  zone = tzdata.load("America/Chicago") else panic("tzdata has Chicago")
+  BallotRotation.new([Contest { title: "Mayor", base_order: ["A", "B", "C"] }], calendar, zone)
+}
+
+fn write_preview(cutover: BallotCutover) { io.write_stdout("preview {cutover.date.day}\n") }
+
+fn notify_sites(cutover: BallotCutover) { io.write_stdout("sites {cutover.date.day}\n") }
+END
+    example "fn record"
+    sed -n '/^data DamagedProgress/,$p' demo.stet
+    cat
+  } | run
+}
+
+# None of the saves for "sites" work, since a folder is in the way.
+mkdir -p office/progress/sites
+run_with_examples << END
+pub fn limited() -> BallotHandler {
+$(example "tasks.within")
+}
+
+pub fn approve(election: BallotRotation, handlers: scope fn() -> List<BallotHandler>, is_approved: Bool) {
+$(example "is_approved" | sed 's/^./  &/')
+}
+
+fn main() {
+  election = new_election()
+$(example ".at(6, 0)" | sed 's/^./  &/')
+}
+END
+sort output > runs
+expect_file runs "preview 1\npreview 2\npreview 29\npreview 30\nsites 1\nsites 2\nsites 29\nsites 30\n"
+sed -n "s/^couldn't save the progress of \([^:]*\):.*/\1/p" log > unsaved
+expect_file unsaved "sites for 2024-10-29\nsites for 2024-10-30\nsites for 2024-11-01\nsites for 2024-11-02\n"
+grep -q 2024-11-02 office/progress/preview
