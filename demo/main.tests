@@ -1,8 +1,10 @@
+import clock { FakeClock }
+import rotation { Stopped }
 import system { FakeDisk, FakeLog, FakeStdout, FileOwner, OpenFile, Overwrite }
 import tasks
-import ../samples { abc, day, measure, progress_of, zone_named }
+import ../samples { abc, day, measure, moment, progress_of, whole_ballot, zone_named }
 
-with Fs, Disk, FileInfo, FileControl = FakeDisk.new(), Log = FakeLog.new()
+with Fs, Disk, FileInfo, FileControl = FakeDisk.new(), Log = FakeLog.new(), Saves = Tally {}
 
 const day_1 = "Mayor (Alvarez, Brooks, Chen, Write-in), Council (Diaz, Evans), Measure 1 (Yes, No)"
 const day_2 = "Mayor (Brooks, Chen, Alvarez, Write-in), Council (Evans, Diaz), Measure 1 (Yes, No)"
@@ -145,8 +147,8 @@ fn Tally.add(edit self, file: Str) { @counts.increment(file) }
 fn Tally.count(self, file: Str) -> Int { @counts.get(file) else 0 }
 
 // Passes each save on to the fake disk, except those in `failing`. That has a file's name, and
-// which of its saves fails, counting from 1.
-type UnsteadyDisk { failing: List<(Text, Int)> = [] }
+// which of its saves fails, counting from 1. Each takes `delay`, and is lost if that's cut short.
+type UnsteadyDisk { failing: List<(Text, Int)> = [], delay: Duration = 0s }
 
 fn UnsteadyDisk.refuses(self, name: [u8]) -> Bool {
   file = name.utf8_lossy()
@@ -171,6 +173,11 @@ UnsteadyDisk is Disk {
     Disk.draft_like(folder, name, overwrite, like, owner)
   }
 
+  fn publish(self, draft: OpenFile, even_if_canceled: Bool, stays_open: Bool) -> Disk.publish {
+    :woke = tasks.sleep(@delay) else return :canceled
+    Disk.publish(draft, even_if_canceled, stays_open)
+  }
+
   forward open,
     open_like,
     open_to_change,
@@ -178,7 +185,6 @@ UnsteadyDisk is Disk {
     save_target,
     draft_in_turn,
     create_to_replace,
-    publish,
     copy_range,
     read_at,
     read_at_yielding,
@@ -264,5 +270,44 @@ test "whichever saves fail, every run happens, and only those after the last goo
     output: schedule + log.lines()[last_good_save(logs)..].map(line => "{line}\n").join(""),
     previews: 4 - last_good_save(previews),
     logged: [],
+  }
+}
+
+const noon = moment("2026-10-30T12:00:00-05:00")
+
+type Stop = deadline | cancel
+
+// Starts a handler whose action can't be cut off, and stops it after 1 s. It saves as the demo
+// does.
+fn stop_during(action: Duration, save: Duration, stop: Stop) {
+  io.make_folders("rotation-demo/progress")
+  with Disk = UnsteadyDisk { delay: save } {
+    if stop is :deadline {
+      expect tasks.limit_waits(1s, () => run_shielded(action)) fails Stopped {}
+    } else {
+      expect tasks.cancel_when(
+        () => run_shielded(action),
+        () => { _ = tasks.sleep(1s) },
+      ) fails Stopped {}
+    }
+  }
+}
+
+fn run_shielded(time: Duration) {
+  whole_ballot().run_handlers(
+    () => [BallotHandler.new("log", _ => { _ = tasks.uncanceled(1m, () => tasks.sleep(time)) })],
+    record,
+  )
+}
+
+test "a run that ends long after a stop is saved, and a restart carries on after it"
+    with Clock = FakeClock { ms: noon.ms() } {
+  stop_during(each(4s, 7s, 20s), 1s, each(Stop.all))
+  expect load_progress().get("log") == progress_of(whole_ballot().cutovers[..1])
+
+  with Stdout, Console = FakeStdout.new() {
+    whole_ballot()
+      .run_handlers(() => [BallotHandler.new("log", log_ballot)], record, load_progress())
+    expect Stdout.out.utf8_lossy().starts_with("Day 2, 2026-10-30")
   }
 }

@@ -105,3 +105,23 @@ expect_file runs "preview 1\npreview 2\npreview 29\npreview 30\nsites 1\nsites 2
 sed -n "s/^couldn't save the progress of \([^:]*\):.*/\1/p" log > unsaved
 expect_file unsaved "sites for 2024-10-29\nsites for 2024-10-30\nsites for 2024-11-01\nsites for 2024-11-02\n"
 grep -q 2024-11-02 office/progress/preview
+
+# A run that ends 6 s after a stop is saved. That's tried here too because the limits on a package's
+# cleanups only apply once it has been added to a program.
+rm -r office/progress/*
+run_with_examples << 'END'
+fn shielded(_cutover: BallotCutover) { _ = tasks.uncanceled(30s, () => tasks.sleep(7s)) }
+
+fn main() {
+  election = new_election()
+  tasks.limit_waits(
+    1s,
+    () => election.run_handlers(() => [BallotHandler.new("preview", shielded)], record),
+  ) catch rotation.Stopped {} {
+    saved = load_progress()
+    election.run_handlers(() => [BallotHandler.new("preview", write_preview)], record, saved)
+  }
+}
+END
+expect_file output "preview 30\npreview 1\npreview 2\n"
+expect_file log ""
