@@ -1,5 +1,6 @@
 import clock { FakeClock }
 import rotation { Stopped }
+import sim
 import system { FakeDisk, FakeLog, FakeStdout, FileOwner, OpenFile, Overwrite }
 import tasks
 import ../samples { abc, day, measure, moment, progress_of, whole_ballot, zone_named }
@@ -310,4 +311,29 @@ test "a run that ends long after a stop is saved, and a restart carries on after
       .run_handlers(() => [BallotHandler.new("log", log_ballot)], record, load_progress())
     expect Stdout.out.utf8_lossy().starts_with("Day 2, 2026-10-30")
   }
+}
+
+test "however long before or after a stop it begins, a save gets 5 s, and one that hangs is cut off"
+    with Clock = FakeClock { ms: noon.ms() } {
+  sim.set_max_delay(0ms)
+  action = 250ms + 500ms * each(0..20)
+  save = each(1s, 4999ms, forever)
+  stop_during(action, save, each(Stop.all))
+  if save == forever {
+    expect Clock.now() == noon + max(action, 1s) + 5s
+    expect load_progress().is_empty()
+    expect Log.lines.any(
+      line => line.starts_with("couldn't save the progress of log for 2026-10-29")
+    )
+  } else {
+    expect Clock.now() == noon + action + save
+    expect load_progress().get("log") == progress_of(whole_ballot().cutovers[..1])
+    expect Log.lines.is_empty()
+  }
+}
+
+test "without a stop, a save can take longer than 5 s" {
+  code = with Disk = UnsteadyDisk { delay: 20s }, Stdout, Console = FakeStdout.new() { main() }
+  expect code == 0 and Log.lines.is_empty()
+  expect output_of_main() == schedule
 }
