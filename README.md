@@ -86,7 +86,7 @@ A `BallotProblem` is `:no_contests`, `:repeated_title(title)`, `:no_lines(title)
 - **Progress holds every line of every day.** With 100 contests of 21 lines, that's 1 to 5 MB for each handler after 45 days, and each save writes all of it.
 
 ## Saving progress
-Have `report` save `run.progress` after each run that succeeded, and pass each handler's latest in `saved`, by its name, as the demo's `load_progress` does. Use this `record` as your `report`. It needs `import io`, `BallotRun`, and a `const folder: Path` in which you've made the folder progress.
+Have `report` save `run.progress` after each run that succeeded, and pass each handler's latest in `saved`, by its name, as the demo's `load_progress` does. Use this `record` as your `report`. It needs `import io`, `import tasks`, `BallotRun`, and a `const folder: Path` in which you've made the folder progress.
 
 ```stet
 fn record(run: BallotRun) {
@@ -101,11 +101,21 @@ fn record(run: BallotRun) {
 }
 
 // Each handler has a file of its own, since their runs can end at the same time.
-fn save_progress(run: BallotRun) { io.save("{folder}/progress/{run.handler}", "{run.progress}") }
+fn save_progress(run: BallotRun) {
+  file: Path = "{folder}/progress/{run.handler}"
+
+  // A report has until 5 s after a stop, and the action may have used that up.
+  if tasks.deadline_left() < 5s {
+    tasks.uncanceled(5s, () => io.save(file, "{run.progress}"))
+  } else {
+    io.save(file, "{run.progress}")
+  }
+}
 ```
 
 - **Log a failed save, and don't fail.** If `report` fails, every handler stops, and `run_handlers` fails in the same way. A progress has every day so far, so that handler's next good save makes up for it. Until then, a restart repeats the runs that weren't saved. The demo also ends as a failure if a handler's last save failed.
-- **A stop gives `report` 5 s to finish,** and only then interrupts it.
+- **After a stop, `report` only has until 5 s after that stop.** An action that computes, or shields itself from being cut off, can use up all of that, and a package can't give any more. Your own code can, so `save_progress` takes a fresh 5 s when it has less. A save that hangs is cut off then. If your stop has a grace period, allow for the longest action and those 5 s.
+- **Stet may log "cleanup failed" after such a stop,** since the report's own time ran out. The save only failed if `record` logs that too.
 
 ## Running a handler at a time of day
 Put `.at(hour, minute)` after the handler. The time is from 00:00 to 23:59, by the clocks of the rotation's zone. Here the previews are made at midnight, and the polling sites are told at 06:00:
@@ -206,7 +216,7 @@ No index or sum in the package's own code can go out of range, apart from the 64
 ### Where the proofs stop
 - **At your action.** It's only tested that a run calls the action which you registered, and counts as failed if that fails.
 - **At your list of handlers.** The proofs start once the package has taken the list from your function. That it takes every handler, with the time that you gave it, is only tested.
-- **At `report` and the task library.** The one-line helpers that call your `report`, read the clock, sleep, catch a panic and look for a cancel are only tested. It's also only tested that each report reaches your `report`, that a stop lets it finish, and that the package sets no deadline of its own.
+- **At `report` and the task library.** The one-line helpers that call your `report`, read the clock, sleep, catch a panic and look for a cancel are only tested. It's also only tested that each report reaches your `report`, that a stop leaves it the rest of its 5 s, and that the package sets no deadline of its own.
 - **At time passing.** Nothing proves that a wait or a run ever ends, or that a run starts promptly. It's only tested that the package waits for nothing but a handler's time and the pause before a retry. A clock that's set back just after a wait has ended isn't noticed.
 
 ## What's only tested

@@ -85,7 +85,8 @@ pub RepeatedHandler is Shown {
 // that are already due are run at once.
 //
 // `report` is called after each run, and that handler waits for it. If it fails, the handlers are
-// canceled, and this fails in the same way. A cancel gives `report` 5 s to finish.
+// canceled, and this fails in the same way. After a cancel, `report` has until 5 s after that
+// cancel, which a slow action may already have used up. README.md shows how to save even then.
 //
 // To carry on after a restart, have `report` save the progress of each run that succeeded, and pass
 // each handler's latest in `saved`, by its name. Progress that doesn't fit the schedule or the
@@ -386,7 +387,8 @@ fn run_until_success<C: DayStart, E>(
     outcome = run_once(handler, cutover)
     if outcome is :succeeded { progress.add(cutover) }
 
-    // A stop mustn't keep a finished run from being saved, or the next start would repeat it.
+    // A stop mustn't keep a finished run from being saved, or the next start would repeat it. In a
+    // package, tasks.uncanceled would give no longer, and would keep `report` from taking more.
     run = Run { handler: handler.name, cutover: copy cutover, attempt, outcome, progress }
     as_cleanup(() => tell(report, run))
     if outcome is :succeeded { return }

@@ -100,7 +100,16 @@ fn record(run: BallotRun) {
 }
 
 // Each handler has a file of its own, since their runs can end at the same time.
-fn save_progress(run: BallotRun) { io.save("{folder}/progress/{run.handler}", "{run.progress}") }
+fn save_progress(run: BallotRun) {
+  file: Path = "{folder}/progress/{run.handler}"
+
+  // A report has until 5 s after a stop, and the action may have used that up.
+  if tasks.deadline_left() < 5s {
+    tasks.uncanceled(5s, () => io.save(file, "{run.progress}"))
+  } else {
+    io.save(file, "{run.progress}")
+  }
+}
 
 // The handlers whose latest save failed.
 shared port Unsaved = HandlerNames { add, remove, handlers }

@@ -106,6 +106,11 @@ sed -n "s/^couldn't save the progress of \([^:]*\):.*/\1/p" log > unsaved
 expect_file unsaved "sites for 2024-10-29\nsites for 2024-10-30\nsites for 2024-11-01\nsites for 2024-11-02\n"
 grep -q 2024-11-02 office/progress/preview
 
+# README.md saves just as the demo does, so demo/main.tests covers both.
+save_progress() { sed -n '/^fn save_progress/,/^}/p'; }
+save_progress < demo.stet > saving
+example "fn save_progress" | save_progress | diff saving -
+
 # A run that ends 6 s after a stop is saved. That's tried here too because the limits on a package's
 # cleanups only apply once it has been added to a program.
 rm -r office/progress/*
@@ -124,4 +129,7 @@ fn main() {
 }
 END
 expect_file output "preview 30\npreview 1\npreview 2\n"
-expect_file log ""
+
+# As README.md says, Stet itself logs that the report's own time ran out.
+sed '/^cleanup failed: .* it ran out of time/d' log > rest
+expect_file rest ""
