@@ -53,7 +53,11 @@ pub fn BallotRotation.new(
     is_valid_ballot(old contests)
       and problem is not :no_candidates
       and is_true_of(problem, [], old calendar, old zone)
+      and is_earliest(problem, old calendar, old zone)
   }
+
+  // A refusal builds no day's ballot, so it's prompt however large that is.
+  claim if fails { Contest.rotated_by never called }
 
   check_contests(contests)
 

@@ -89,6 +89,10 @@ pub fn Rotation.new(
 
   claim succeeds == (is_valid_order(old base_order) and is_valid_calendar(old calendar, old zone))
   claim if fails problem { is_true_of(problem, old base_order, old calendar, old zone) }
+  claim if fails problem { is_earliest(problem, old calendar, old zone) }
+
+  // A refusal builds no day's order, so it's prompt however many names there are.
+  claim if fails { rotated never called }
 
   if base_order.is_empty() { fail :no_candidates }
 
@@ -188,6 +192,18 @@ pub spec fn is_true_of(problem: Problem, names: [Text], calendar: Calendar, zone
     :year_out_of_range(date) => calendar.is_open(date) and not (1 <= date.year <= 9998)
     :date_skipped_by_zone(date) => calendar.is_open(date)
       and every at: Moment { not is_first_instant(at, date, zone) }
+  }
+}
+
+// Whether nothing is wrong with the open days before the one that the problem gives, if it gives
+// one.
+spec fn is_earliest(problem: Problem, calendar: Calendar, zone: Zone) -> Bool {
+  match problem {
+    :no_candidates | :repeated_candidate(_) | :no_open_days => true
+    :year_out_of_range(date)
+      | :date_skipped_by_zone(date) => every earlier in calendar.open_days() {
+        if earlier < date { can_be_open(earlier, zone) }
+      }
   }
 }
 
