@@ -19,6 +19,7 @@
 16. A handler's time changes nothing for any other handler, or in the schedule. It's no part of its progress, and has no say in whether a start is refused.
 17. A program that gives no time builds unchanged, its handlers run at the cutovers, and the progress that it has saved still loads.
 18. A closure either closes a day of the period or is listed as outside it, and never both.
+19. A wrong calendar is refused promptly, however large the ballot.
 
 ## Other rules
 - The first name goes to the bottom, and the rest move up: ABC, BCA, CAB.
@@ -32,6 +33,7 @@
 - Two whole ballots are the same if they have the same titles in the same order, each with the same lines in the same order. Whether a line is fixed doesn't matter.
 - A calendar is refused if it has no open day, or has one outside the years 1 to 9998, where the time zone library's guarantees end.
 - An open day that the zone skips altogether, as Samoa skipped 2011-12-30, is refused. The office has to list it as closed.
+- If several open days are wrong, the problem is about the earliest. So a last day of 9999-12-31 is refused with the first open day in 9999, unless the zone skips an earlier one.
 - Closures may be repeated or out of order, and those outside the period are accepted. If the period ends before it starts, all of them are outside it.
 - A handler's time is an hour and a minute, from 00:00 to 23:59, by the clocks of the rotation's zone. No handler runs with any other. 00:00 is the same as no time.
 - A handler is due for a cutover at the first instant that the clocks reach its time on that day, or at the cutover if it has no time. If it starts later than that, or is still busy with an earlier day, it runs as soon as it can, whatever the time of day.

@@ -187,7 +187,7 @@ These rely on what Stet's time, zone and task libraries promise. Each holds for 
 **The schedule**
 - The order on the k-th open day is the base order rotated by k − 1, and the order at any moment is a permutation of the base order. Nobody is first twice before everyone has been first once.
 - Once `new` has accepted a calendar, each open day has exactly one cutover, at the first instant that the zone's clocks show its date, and no other day has one. That holds for any zone, whatever its clocks skip or repeat.
-- `new` refuses only the cases in [NOTES.md](NOTES.md), such as an open day that the zone skips altogether. The problem that it gives is one that your input really has.
+- `new` refuses only the cases in [NOTES.md](NOTES.md), such as an open day that the zone skips altogether. The problem that it gives is one that your input really has, and if several days are wrong, it's about the earliest. It builds no day's order before it refuses.
 - A closure either closes a day of the period or is listed by `closures_outside_period`, and never both. That list has nothing else, and is in date order with no repeats.
 - The order only changes when an open day begins. If the clocks fall back across midnight, the new day's order stays.
 - `latest_cutover` and `cutovers_after` split the schedule exactly at the moment that they're given.
@@ -211,7 +211,7 @@ These rely on what Stet's time, zone and task libraries promise. Each holds for 
 - Cutting back to before the refusal's day clears it, and leaves just that day and the later ones to run.
 - A report's progress is what was saved, plus the cutovers that have succeeded since. A restart accepts it, if the schedule is the same and the clock hasn't gone back.
 
-No index or sum in the package's own code can go out of range, apart from the 64-bit count of attempts. Nothing is proved about memory, and a calendar of thousands of years can run out of it.
+No index or sum in the package's own code can go out of range, apart from the 64-bit count of attempts. Nothing is proved about memory, and a valid calendar of thousands of years can run out of it.
 
 ### Where the proofs stop
 - **At your action.** It's only tested that a run calls the action which you registered, and counts as failed if that fails.
@@ -227,6 +227,7 @@ Both kinds share the code that runs the handlers. The longest calendars, the mos
 - That handlers don't hold each other up, and carry on correctly after a crash or a stop. One script also waits for a midnight on the real clock, and another restarts after 2,025 years of open days.
 - That progress reads back from its text, and that damage is refused. The text has a CRC-32, which catches accidents and not forgery.
 - That five handlers catch up on 45 days of 100 contests in under 10 s, saving to a file after each run.
+- That a calendar which ends on 9999-12-31 is refused in under 2 s and 500 MB, with 100 contests of 21 lines or one of 2,000.
 - That a program for one contest still builds, and its saved progress still loads.
 - Real zones' clock changes. The results are only as current as the zone that you pass in.
 - This page's examples, and the demo, of which it's only proved that its `report` never fails.

@@ -64,9 +64,12 @@ pub fn BallotRotation.new(
   dates = calendar.open_days()
   if dates.is_empty() { fail Problem.no_open_days }
 
+  // Every day is checked before any ballot is built, since a wrong calendar may have millions.
+  starts = dates.map(date => first_instant(date, zone))
+
   var cutovers = List<BallotCutover>()
   for index, date in dates {
-    at = first_instant(date, zone)
+    at = starts[index]
     ballot = rotated_ballot(contests, index)
     cutovers.push(BallotCutover { open_day: index + 1, date, at, ballot })
   }

@@ -102,9 +102,12 @@ pub fn Rotation.new(
   dates = calendar.open_days()
   if dates.is_empty() { fail :no_open_days }
 
+  // Every day is checked before any order is built, since a wrong calendar may have millions.
+  starts = dates.map(date => first_instant(date, zone))
+
   var cutovers = List<Cutover>()
   for index, date in dates {
-    at = first_instant(date, zone)
+    at = starts[index]
     cutovers.push(Cutover { open_day: index + 1, date, at, order: rotated(base_order, index) })
   }
 
