@@ -133,3 +133,22 @@ expect_file output "preview 30\npreview 1\npreview 2\n"
 # As README.md says, Stet itself logs that the report's own time ran out.
 sed '/^cleanup failed: .* it ran out of time/d' log > rest
 expect_file rest ""
+
+# A program from before whole ballots, which gives runs a method.
+run << 'END'
+import elections/rotation { Calendar, Handler, Rotation, Run }
+import time { Date }
+import tzdata
+
+trait Audited { line(self) -> Text }
+
+Run is Audited { fn line(self) -> Text { "{@handler} {@cutover.order}" } }
+
+fn main() {
+  day = Date { year: 2024, month: 10, day: 31 }
+  zone = tzdata.load("America/Chicago") else panic("tzdata has Chicago")
+  Rotation.new(["A", "B"], Calendar { first: day, last: day }, zone)
+    .run_handlers(() => [Handler.new("log", _ => {})], run => Console.print(run.line()))
+}
+END
+expect_file output 'log ["A", "B"]\n'

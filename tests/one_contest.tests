@@ -63,3 +63,30 @@ test "the type that's written after Handler.new is its failure's" {
     check,
   )
 }
+
+trait Audited { line(self) -> Text }
+
+Run is Audited {
+  fn line(self) -> Text { "{@handler} {@cutover.order}" }
+}
+
+Handler is Audited {
+  fn line(self) -> Text { "handler {@name}" }
+}
+
+test "a run and a handler can be given a method" {
+  abc("UTC", "2020-10-19", "2020-10-19").run_handlers(
+    () => {
+      handler = Handler.new("log", _ => {})
+      expect handler.line() == "handler log"
+      [handler]
+    },
+    run => { expect run.line() == `log ["A", "B", "C"]` },
+  )
+}
+
+test "progress can be asked about a cutover that's frozen or boxed" {
+  cutover = abc("UTC", "2020-10-19", "2020-10-19").cutovers[0]
+  expect not Progress.new().has(Frozen.of(cutover))
+  expect not Progress.new().has(Box.of(cutover))
+}
