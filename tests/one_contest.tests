@@ -1,8 +1,11 @@
 // What a program that rotates one contest may already have written. A new field or case would stop
 // it building, even a field with a default, so nothing here uses `..` or `else`.
 
-import rotation { Cutover, Handler, Problem, Progress, RefusedProgress, Rotation, Run, is_advanced }
-import ../samples { abc, day, moment }
+import rotation {
+  Calendar, Cutover, Handler, Mismatch, Outcome, Problem, Progress, RefusedProgress,
+  RepeatedHandler, Rotation, Run, Stopped, is_advanced,
+}
+import ../samples { abc, day, moment, progress_of, zone_named }
 
 fn changes(problem: Problem) -> Str {
   match problem {
@@ -89,4 +92,87 @@ test "progress can be asked about a cutover that's frozen or boxed" {
   cutover = abc("UTC", "2020-10-19", "2020-10-19").cutovers[0]
   expect not Progress.new().has(Frozen.of(cutover))
   expect not Progress.new().has(Box.of(cutover))
+}
+
+// Each of the other types can have a line too, which an alias or a generic type can't in this form.
+// Calendar and Progress have always been aliases.
+Cutover is Audited {
+  fn line(self) -> Text { "{@order}" }
+}
+
+Mismatch is Audited {
+  fn line(self) -> Text { @name }
+}
+
+Outcome is Audited {
+  fn line(self) -> Text { "{self}" }
+}
+
+Problem is Audited {
+  fn line(self) -> Text { "{self}" }
+}
+
+RefusedProgress is Audited {
+  fn line(self) -> Text { @handler }
+}
+
+RepeatedHandler is Audited {
+  fn line(self) -> Text { @name }
+}
+
+Rotation is Audited {
+  fn line(self) -> Text { "{@base_order}" }
+}
+
+Stopped is Audited {
+  fn line(self) -> Text { "{self}" }
+}
+
+type EarlyCutover = Cutover where it.open_day <= 3
+
+data Borrowed { cutover: read Cutover, frozen: read Frozen<Cutover> }
+
+// A value is converted for a parameter of its own type, but not for a generic one.
+test "however a cutover is kept, progress gives the same answer for it" {
+  cutovers = abc("UTC", "2020-10-19", "2020-10-21").cutovers
+  done = each(0..=3)
+  progress = progress_of(cutovers[..done])
+  for index, cutover in cutovers {
+    early: EarlyCutover = cutover
+    frozen = Frozen.of(cutover)
+    borrowed = Borrowed { cutover, frozen }
+    answers = [
+      progress.has(frozen),
+      progress.has(Box.of(cutover)),
+      progress.has(Box.of(frozen)),
+      progress.has(Frozen.of(Box.of(frozen))),
+      progress.has(early),
+      progress.has(Frozen.of(early)),
+      progress.has(borrowed.cutover),
+      progress.has(borrowed.frozen),
+    ]
+
+    expect answers.all(answer => answer == (index < done))
+  }
+}
+
+test "every other call takes frozen values too" {
+  first = day("2020-10-19")
+  names: List<Text> = ["A", "B", "C"]
+  rotation = Frozen.of(
+    Rotation.new(
+      Frozen.of(names),
+      Frozen.of(Calendar { first, last: first }),
+      Frozen.of(zone_named("UTC")),
+    )
+  )
+  now = Frozen.of(moment("2020-10-19T12:00:00Z"))
+  expect rotation.order_at(now) == names and rotation.calendar.is_open(Frozen.of(first))
+  expect rotation.latest_cutover(now)?.date == first and rotation.cutovers_after(now).is_empty()
+
+  var progress = Progress.parse(Frozen.of("{progress_of(rotation.cutovers)}")) else panic("damaged")
+  progress.cut_back_before(Frozen.of(first))
+  saved: Map<Text, Progress> = Map.of_pairs([("log", progress)])
+  name: Text = "log"
+  rotation.run_handlers(() => [Handler.new(Frozen.of(name), _ => {})], check, Frozen.of(saved))
 }
