@@ -3,7 +3,7 @@
 import crc
 import json { Json }
 import time { Date }
-import ./rotation { Ballot, BallotCutover, Cutover, DayStart }
+import ./rotation { Ballot, BallotCutover, Cutover, DayStart, ProgressQuery }
 
 // The cutovers that one handler has succeeded for. Save it as "{progress}", which is one line of
 // text, and load that with `Progress.parse`.
@@ -30,7 +30,7 @@ pub fn Progress.new() -> Progress {
 
 // Whether the handler has succeeded for a cutover with this date and open-day number, and this
 // order or whole ballot.
-pub fn Progress.has<C: DayStart>(self, cutover: C) -> Bool {
+pub fn Progress.has<C: ProgressQuery>(self, cutover: C) -> Bool {
   @ballots.get(cutover.date()) is some(published) and cutover.is_published_as(published)
 }
 
