@@ -181,6 +181,12 @@ election.run_handlers(handlers, record, saved) catch RefusedBallotProgress(refus
 
 Both use `Progress`, but a run of one kind never counts as a run of the other. So if you move to a whole ballot during an election, each handler is refused until it's cut back.
 
+A program that was written for one contest before there were whole ballots builds unchanged, with two exceptions:
+- `progress.has` takes either kind of cutover, plain, frozen or boxed. If the compiler can't work out what it's been given, as in `progress.has(frozen else plain)`, or that's a box of a borrow, write `progress.has<Cutover>(…)`.
+- If your own trait gives handlers an `at`, call it by the trait's name, as in `Audited.at(handler)`, since `handler.at` sets the time.
+
+`Run` and `Handler` are only for one contest, so write `BallotRun` and not `Run<BallotCutover>`. For code that takes either kind of run, declare a trait, and give it the lines `Run is Audited { … }` and `RunFor<C> is Audited { … }`. The second is a `BallotRun`'s.
+
 ## What's proved
 These rely on what Stet's time, zone and task libraries promise. Each holds for one contest and for a whole ballot, where "order" means every contest's.
 

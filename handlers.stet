@@ -10,15 +10,14 @@ import tasks
 const first_retry_delay = 1s
 const longest_retry_delay = 1m
 
-// Something to do at each cutover, such as regenerating the ballot previews.
+// Something to do at each cutover, such as regenerating the ballot previews. One contest's
+// handlers and runs are converted to and from the generic types here, by one_contest.stet.
 pub type HandlerFor<C> {
   pub readonly name: Text,
   pub readonly time: TimeOfDay? = none,
   action: later fn(C) fails Failure,
 }
 
-// With a default for C in place of this, a caller's `Handler.new<E>` would take E for C.
-pub type Handler = HandlerFor<Cutover>
 pub type BallotHandler = HandlerFor<BallotCutover>
 
 type Failure { reason: Text }
@@ -44,15 +43,9 @@ pub fn HandlerFor.at(take self, hour: Hour, minute: MinuteOrSecond) -> HandlerFo
 
 // One run of a handler that has ended. `attempt` counts from 1 at each cutover. `progress` is all
 // that the handler has succeeded for, including this run if it did.
-pub data Run<C = Cutover> {
-  handler: Text,
-  cutover: C,
-  attempt: Int,
-  outcome: Outcome,
-  progress: Progress,
-}
+pub data RunFor<C> { handler: Text, cutover: C, attempt: Int, outcome: Outcome, progress: Progress }
 
-pub type BallotRun = Run<BallotCutover>
+pub type BallotRun = RunFor<BallotCutover>
 
 pub type Outcome = succeeded | failed(Text) | panicked
 
@@ -153,7 +146,9 @@ pub fn Rotation.run_handlers<E: Copy>(
       or was_interrupted()
   }
 
-  runs.keeping(() => run_all(self, handlers(), saved, report))
+  runs.keeping(
+    () => run_all(self, handlers().map(generic_handler), saved, run => report(plain_run(run)))
+  )
 }
 
 // The same for a whole ballot, with the same claims. Each run gets all of one day's contests.
@@ -226,7 +221,7 @@ fn run_all<S: Schedule, E: Copy>(
   rotation: S,
   handlers: [HandlerFor<S.Cutover>],
   saved: Map<Text, Progress>,
-  report: concurrent fn(Run<S.Cutover>) fails E,
+  report: concurrent fn(RunFor<S.Cutover>) fails E,
 ) fails E | RepeatedHandler | S.Refusal | Stopped {
   // Every handler succeeds for every cutover that it owes.
   claim if succeeds {
@@ -278,7 +273,7 @@ fn run_in_order<S: Schedule, E>(
   rotation: S,
   handler: HandlerFor<S.Cutover>,
   saved: Progress?,
-  report: fn(Run<S.Cutover>) fails E,
+  report: fn(RunFor<S.Cutover>) fails E,
 ) fails E | Stopped {
   claim if succeeds { is_finished(handler.name, rotation.cutovers(), saved) }
   claim if fails { tell failed _ or was_interrupted() }
@@ -335,7 +330,7 @@ fn run_until_success<C: DayStart, E>(
   cutover: C,
   zone: Zone,
   edit progress: Progress,
-  report: fn(Run<C>) fails E,
+  report: fn(RunFor<C>) fails E,
 ) fails E | Stopped {
   claim if succeeds { is_settled(handler.name, cutover) }
   claim never uses HandlerFor.act except [run_once]
@@ -389,7 +384,7 @@ fn run_until_success<C: DayStart, E>(
 
     // A stop mustn't keep a finished run from being saved, or the next start would repeat it. In a
     // package, tasks.uncanceled would give no longer, and would keep `report` from taking more.
-    run = Run { handler: handler.name, cutover: copy cutover, attempt, outcome, progress }
+    run = RunFor { handler: handler.name, cutover: copy cutover, attempt, outcome, progress }
     as_cleanup(() => tell(report, run))
     if outcome is :succeeded { return }
 
@@ -455,7 +450,7 @@ fn HandlerFor.act(self, name: Str, cutover: C, time: TimeOfDay?) fails Failure {
 // cover the actions' calls too. So they name these instead. Keep each to a single call, since only
 // tests would notice anything more.
 
-fn tell<C, E>(report: fn(Run<C>) fails E, run: Run<C>) fails E { report(run) }
+fn tell<C, E>(report: fn(RunFor<C>) fails E, run: RunFor<C>) fails E { report(run) }
 
 fn pause(delay: Duration) -> tasks.WaitEnd { tasks.sleep(delay) }
 

@@ -74,6 +74,7 @@ test "progress has a whole ballot only with the same date, number, titles and li
   first = whole_ballot().cutovers[0]
   progress = progress_of([first])
   expect progress.has(BallotCutover { ..first, at: first.at + 1h })
+  expect progress.has(Frozen.of(first)) and progress.has(Box.of(first))
   expect not progress.has(BallotCutover { ..first, date: day("2026-10-30") })
   expect not progress.has(BallotCutover { ..first, open_day: 7 })
 

@@ -8,7 +8,7 @@ must be proved
 // A panic here would stop every handler, or leave a polling site without an order.
 must only panic explicitly
 
-part ballot, ballot_rotation, handlers, refusal, schedule
+part ballot, ballot_rotation, handlers, one_contest, refusal, schedule
 
 import time { Date, Hour, MinuteOrSecond, TimeOfDay }
 import zone { Zone }

@@ -1,7 +1,7 @@
 // Runs several handlers at once, while their calls fail and the program crashes.
 
 import clock { FakeClock }
-import rotation { BallotHandler, Handler, Progress, Rotation, Run, Stopped }
+import rotation { BallotHandler, Handler, Progress, Rotation, Run, RunFor, Stopped }
 import sim
 import tasks
 import ../samples { abc, moment, progress_of, whole_ballot }
@@ -36,9 +36,25 @@ fn unreliable(name: Str) -> Handler {
   Handler.new(name, cutover => work_unreliably(name, cutover.open_day))
 }
 
-fn save<C>(run: Run<C>) {
+// Either kind of run.
+trait Reported {
+  is_success(self) -> Bool
+  save_progress(self)
+}
+
+Run is Reported {
+  fn is_success(self) -> Bool { @outcome is :succeeded }
+  fn save_progress(self) { World.save(@handler, @progress) }
+}
+
+RunFor<C> is Reported {
+  fn is_success(self) -> Bool { @outcome is :succeeded }
+  fn save_progress(self) { World.save(@handler, @progress) }
+}
+
+fn save(run: any Reported) {
   sim.sleep(10ms)
-  if run.outcome is :succeeded { World.save(run.handler, run.progress) }
+  if run.is_success() { run.save_progress() }
 }
 
 test "every handler does every day's work in order, despite failures and crashes"
@@ -83,9 +99,9 @@ test "wherever the handlers are stopped, a second start does the rest of the wor
 }
 
 // Like a save to a file, it takes time, and fails if that's cut short.
-fn save_slowly<C>(run: Run<C>) {
+fn save_slowly(run: any Reported) {
   :woke = tasks.sleep(700ms) else fail Down {}
-  World.save(run.handler, run.progress)
+  run.save_progress()
 }
 
 // Its work can't be interrupted, so it may end after the stop, and be reported then.

@@ -3,7 +3,7 @@
 
 import clock { FakeClock }
 import rotation {
-  BallotCutover, BallotHandler, BallotRotation, Calendar, Contest, Cutover, Handler, HandlerFor,
+  BallotCutover, BallotHandler, BallotRotation, BallotRun, Calendar, Contest, Cutover, Handler,
   Outcome, Progress, RefusedProgress, Rotation, Run,
 }
 import tasks
@@ -83,12 +83,9 @@ fn follow(plan: Plan, name: Str, cutover: Cutover) {
   if cutover.open_day == plan.bad_day and tries <= plan.failures { fail Down {} }
 }
 
-fn timed<C>(take handler: HandlerFor<C>, plan: Plan) -> HandlerFor<C> {
-  if plan.time is some((hour, minute)) { handler.at(hour, minute) } else { handler }
-}
-
 fn handler_for(name: Str, plan: Plan) -> Handler {
-  timed(Handler.new(name, cutover => follow(plan, name, cutover)), plan)
+  handler = Handler.new(name, cutover => follow(plan, name, cutover))
+  if plan.time is some((hour, minute)) { handler.at(hour, minute) } else { handler }
 }
 
 // When the clocks first show the plan's time on the cutover's day.
@@ -237,7 +234,8 @@ fn flattened(cutover: BallotCutover) -> Cutover {
 }
 
 fn ballot_handler_for(name: Str, plan: Plan) -> BallotHandler {
-  timed(BallotHandler.new(name, cutover => follow(plan, name, flattened(cutover))), plan)
+  handler = BallotHandler.new(name, cutover => follow(plan, name, flattened(cutover)))
+  if plan.time is some((hour, minute)) { handler.at(hour, minute) } else { handler }
 }
 
 test "a whole ballot's handlers keep to the same timetables" (
@@ -264,7 +262,7 @@ test "a whole ballot's handlers keep to the same timetables" (
   rotation.run_handlers(
     () => List.filled_by(plans.size, n => ballot_handler_for("{n}", plans[n])),
     run => {
-      Run { handler, cutover, attempt, outcome, progress } = run
+      BallotRun { handler, cutover, attempt, outcome, progress } = run
       Office.note(Run { handler, cutover: flattened(cutover), attempt, outcome, progress }, 45)
     },
     saved,

@@ -176,3 +176,32 @@ test "every other call takes frozen values too" {
   name: Text = "log"
   rotation.run_handlers(() => [Handler.new(Frozen.of(name), _ => {})], check, Frozen.of(saved))
 }
+
+// README.md says to write these, in place of the two forms that had to be given up.
+
+test "where has can't work out its type, that can be written" {
+  cutovers = abc("UTC", "2020-10-19", "2020-10-20").cutovers
+  progress = progress_of(cutovers[..1])
+  frozen: Frozen<Cutover>? = each(Frozen.of(cutovers[0]), none)
+  expect progress.has<Cutover>(frozen else cutovers[1]) == (frozen is not none)
+
+  is_done = Progress.has<Cutover>(progress, _)
+  expect is_done(cutovers[0]) and not is_done(cutovers[1])
+
+  boxed: Box<read Cutover> = Box.of(cutovers[0])
+  expect progress.has<Cutover>(boxed)
+}
+
+trait Placed { at(self) -> Text }
+
+Handler is Placed {
+  fn at(self) -> Text { "{@name}'s desk" }
+}
+
+test "a program's own at can be called by its trait's name" {
+  abc("UTC", "2020-10-19", "2020-10-19").run_handlers(() => {
+    handler = Handler.new("log", _ => {}).at(6, 0)
+    expect Placed.at(handler) == "log's desk"
+    [handler]
+  }, check)
+}
