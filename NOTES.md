@@ -17,7 +17,7 @@
 14. A program that rotates one contest builds unchanged and gives the same answers, and the progress that it has saved still loads. README.md has the only exceptions: a call of `progress.has` that has to name its type, and of a program's own `at` for handlers.
 15. A handler never starts on a cutover before its time on that cutover's day.
 16. A handler's time changes nothing for any other handler, or in the schedule. It's no part of its progress, and has no say in whether a start is refused.
-17. A program that gives no time builds unchanged, apart from that `at`, its handlers run at the cutovers, and the progress that it has saved still loads.
+17. A program that gives no time builds unchanged (apart from that `at`), its handlers run at the cutovers, and the progress that it has saved still loads.
 18. A closure either closes a day of the period or is listed as outside it, and never both.
 19. A wrong calendar is refused promptly, however large the ballot.
 20. A program that uses the names in README.md, as it shows them, builds unchanged.

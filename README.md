@@ -222,7 +222,7 @@ No index or sum in the package's own code can go out of range, apart from the 64
 ### Where the proofs stop
 - **At your action.** It's only tested that a run calls the action which you registered, and counts as failed if that fails.
 - **At your list of handlers.** The proofs start once the package has taken the list from your function. That it takes every handler, with the time that you gave it, is only tested.
-- **At `report` and the task library.** The one-line helpers that call your `report`, read the clock, sleep, catch a panic and look for a cancel are only tested. It's also only tested that each report reaches your `report`, that a stop leaves it the rest of its 5 s, and that the package sets no deadline of its own.
+- **At `report` and the task library.** The one-line helpers that call your `report`, read the clock, sleep, catch a panic and look for a cancel are only tested. It's also only tested that each report reaches your `report` unchanged, that a stop leaves it the rest of its 5 s, and that the package sets no deadline of its own.
 - **At time passing.** Nothing proves that a wait or a run ever ends, or that a run starts promptly. It's only tested that the package waits for nothing but a handler's time and the pause before a retry. A clock that's set back just after a wait has ended isn't noticed.
 
 ## What's only tested
@@ -236,4 +236,4 @@ Both kinds share the code that runs the handlers. The longest calendars, the mos
 - That a calendar which ends on 9999-12-31 is refused in under 2 s and 500 MB, with 100 contests of 21 lines or one of 2,000.
 - That a program for one contest still builds, and its saved progress still loads.
 - Real zones' clock changes. The results are only as current as the zone that you pass in.
-- This page's examples, and the demo, of which it's only proved that its `report` never fails.
+- This page's examples, and the demo, of which it's only proved that its `report` never fails. To try them in a project that has added the package, run `slow/added.sh`.

@@ -1,15 +1,25 @@
 #!/bin/sh
-# Builds and runs README.md's examples and the demo as an office would, in a project of its own that
-# has added the package.
+# Builds and runs README.md's examples and the demo. With --added, that's in a project of its own
+# that has added the package, as an office's would. slow/added.sh does that.
 set -eu
 
 package=$PWD
-office=$(mktemp -d)
+mkdir -p tmp
+if [ "${1-}" = --added ]; then
+  office=$(mktemp -d)
+  name=elections/rotation
+else
+  office=$(mktemp -d "$package/tmp/office_XXXXXX")
+  name=rotation
+fi
+
 trap 'rm -rf "$office"' EXIT
 cd "$office"
-head -n 1 "$package/package.stet" > package.stet
-stet add "$package" elections/rotation > added 2>&1 || grep -q "it's installed" added
-echo "  may use Clock, Timer, tasks, clock.sleep_until" >> package.stet
+if [ $name = elections/rotation ]; then
+  head -n 1 "$package/package.stet" > package.stet
+  stet add "$package" $name > added 2>&1 || grep -q "it's installed" added
+  echo "  may use Clock, Timer, tasks, clock.sleep_until" >> package.stet
+fi
 
 # Prints the example in README.md that has this text.
 example() {
@@ -23,7 +33,7 @@ example() {
 
 # Runs the program that's on standard input, which has to succeed, and keeps its output and its log.
 run() {
-  cat > program.stet
+  sed "s|^import elections/rotation|import $name|" > program.stet
   stet build program.stet --dev -o program > log 2>&1 && ./program > output 2> log || {
     cat log
     exit 1
@@ -111,8 +121,7 @@ save_progress() { sed -n '/^fn save_progress/,/^}/p'; }
 save_progress < demo.stet > saving
 example "fn save_progress" | save_progress | diff saving -
 
-# A run that ends 6 s after a stop is saved. That's tried here too because the limits on a package's
-# cleanups only apply once it has been added to a program.
+# A run that ends 6 s after a stop is saved, on the real clock.
 rm -r office/progress/*
 run_with_examples << 'END'
 fn shielded(_cutover: BallotCutover) { _ = tasks.uncanceled(30s, () => tasks.sleep(7s)) }
