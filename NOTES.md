@@ -1,26 +1,21 @@
 # Notes
 
 ## Rules that must always hold
-1. On the k-th open day, the ballot has the base order rotated by k − 1 positions.
-2. Every ballot has every candidate exactly once.
-3. A closed day never changes the order.
-4. Each open day has exactly one cutover, at its first local instant, whatever the clocks do. No shift is skipped, repeated or undone.
-5. Every handler runs for every cutover, in date order, and never early.
-6. A failed run is retried until it succeeds, before that handler runs for any later cutover.
-7. A handler only skips a cutover that its progress shows it succeeded for, with that same date, number and order, or whole ballot. A run for one contest never counts as a run for a whole ballot, or the reverse.
-8. A refused start runs no handler and reports nothing.
-9. Restarting with an unchanged schedule, and a clock that hasn't gone back, is never refused, and repeats no saved run.
-10. Cutting a handler's progress back to before a refusal's day clears that refusal, and the handler then runs from that day on.
-11. Damaged progress, or a date that an earlier version saved, is refused and never misread.
-12. On a whole ballot, each contest's names are in the order that they'd have that day if it stood alone, and its fixed lines follow them as given. The contests keep their order, and no ballot mixes two days' orders.
-13. Every rule here about one contest's cutovers, retries and restarts holds for a whole ballot too.
-14. A program that rotates one contest builds unchanged and gives the same answers, and the progress that it has saved still loads. README.md has the only exceptions: a call of `progress.has` that has to name its type, and of a program's own `at` for handlers.
-15. A handler never starts on a cutover before its time on that cutover's day.
-16. A handler's time changes nothing for any other handler, or in the schedule. It's no part of its progress, and has no say in whether a start is refused.
-17. A program that gives no time builds unchanged (apart from that `at`), its handlers run at the cutovers, and the progress that it has saved still loads.
-18. A closure either closes a day of the period or is listed as outside it, and never both.
-19. A wrong calendar is refused promptly, however large the ballot.
-20. A program that uses the names in README.md, as it shows them, builds unchanged.
+These hold for one contest and for a whole ballot.
+
+1. On the k-th open day, the ballot has the base order rotated by k − 1 positions, with every candidate exactly once. A closed day never changes the order.
+2. On a whole ballot, each contest's names are in the order that they'd have that day if it stood alone, and its fixed lines follow them as given. The contests keep their order, and no ballot mixes two days' orders.
+3. Each open day has exactly one cutover, at its first local instant, whatever the clocks do. No shift is skipped, repeated or undone.
+4. A closure either closes a day of the period or is listed as outside it, and never both.
+5. A wrong calendar is refused promptly, however large the ballot.
+6. Every handler runs for every cutover, in date order. It never starts on one before that cutover, or before its own time on that day if it has one.
+7. A failed run is retried until it succeeds, before that handler runs for any later cutover.
+8. A handler's time changes nothing for any other handler, or in the schedule. It's no part of its progress, and has no say in whether a start is refused.
+9. A handler only skips a cutover that its progress shows it succeeded for, with that same date, number and order, or whole ballot. A run for one contest never counts as a run for a whole ballot, or the reverse.
+10. Restarting with an unchanged schedule, and a clock that hasn't gone back, is never refused, and repeats no saved run.
+11. A refused start runs no handler and reports nothing. Cutting that handler's progress back to before the refusal's day clears the refusal, and the handler then runs from that day on.
+12. Damaged progress, or a date that an earlier version saved, is refused and never misread.
+13. An older program builds unchanged and gives the same answers, and the progress that it has saved still loads. That covers one that rotates one contest, one that gives its handlers no time, and any that uses the names in README.md as it shows them. README.md has the only two exceptions.
 
 ## Other rules
 - The first name goes to the bottom, and the rest move up: ABC, BCA, CAB.
