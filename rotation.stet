@@ -8,7 +8,9 @@ must be proved
 // A panic here would stop every handler, or leave a polling site without an order.
 must only panic explicitly
 
-part ballot, ballot_rotation, handlers, one_contest, refusal, schedule
+part ballot, ballot_rotation, refusal, schedule
+part handlers/types, handlers/one_contest, handlers/whole_ballot
+part handlers/run_all, handlers/retry, handlers/named_calls, handlers/specs
 
 import time { Date, Hour, MinuteOrSecond, TimeOfDay }
 import zone { Zone }

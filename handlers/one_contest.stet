@@ -1,0 +1,126 @@
+// One contest's handlers and runs, and the call that runs them.
+//
+// Handler and Run are copies of HandlerFor<Cutover> and RunFor<Cutover>, because older programs
+// write `Run is Audited { … }` to give them methods. That isn't allowed for an alias or a generic
+// type.
+
+part of rotation
+
+// Something to do at each cutover, such as regenerating the ballot previews.
+pub type Handler {
+  pub readonly name: Text,
+  pub readonly time: TimeOfDay? = none,
+  action: later fn(Cutover) fails Failure,
+}
+
+// `action` may use ports, wait, and fail with anything that can be shown. It can run more than once
+// for a cutover, so it should be safe to repeat.
+pub fn Handler.new<E: Shown>(name: Str, action: concurrent fn(Cutover) fails E) -> Handler {
+  from action
+
+  claim result.name == name and result.time is none
+
+  Handler { name, action: HandlerFor<Cutover>.new(name, action).action }
+}
+
+// Has the handler run at this time on each open day, as `HandlerFor.at` describes.
+pub fn Handler.at(take self, hour: Hour, minute: MinuteOrSecond) -> Handler {
+  claim result.name == old @name and result.time == TimeOfDay { hour, minute, second: 0, ms: 0 }
+
+  Handler { ..self, time: TimeOfDay { hour, minute, second: 0, ms: 0 } }
+}
+
+// One run of a handler that has ended. `attempt` counts from 1 at each cutover. `progress` is all
+// that the handler has succeeded for, including this run if it did.
+pub data Run { handler: Text, cutover: Cutover, attempt: Int, outcome: Outcome, progress: Progress }
+
+// Runs each handler for every cutover, in date order, and returns once all of them have succeeded
+// for the last. A run is due at its cutover, or at the handler's time that day if it has one. Those
+// that are already due are run at once.
+//
+// `report` is called after each run, and that handler waits for it. If it fails, the handlers are
+// canceled, and this fails in the same way. After a cancel, `report` has until 5 s after that
+// cancel, which a slow action may already have used up. README.md shows how to save even then.
+//
+// To carry on after a restart, have `report` save the progress of each run that succeeded, and pass
+// each handler's latest in `saved`, by its name. Progress that doesn't fit the schedule or the
+// clock is refused before any handler runs.
+pub fn Rotation.run_handlers<E: Copy>(
+  self,
+  handlers: scope fn() -> List<Handler>,
+  report: scope concurrent fn(Run) fails E,
+  saved: Map<Text, Progress> = Map(),
+) fails E | RepeatedHandler | RefusedProgress | Stopped uses Clock, Timer, tasks {
+  // No handler is left out. A claim can only call `handlers` if their actions use no ports, so the
+  // next one is needed too. It leads to run_all's claim, which is about any handlers.
+  claim if succeeds {
+    every handler in handlers() {
+      is_finished(handler.name, @cutovers, saved.get(handler.name))
+    }
+  }
+
+  claim if succeeds {
+    any run_all<Rotation>(rotation, _, given) returned _ {
+      rotation.cutovers == @cutovers and identical(given, saved)
+    }
+  }
+
+  // An action only gets a cutover that it owes, after the earlier ones, and never early.
+  claim before HandlerFor<Cutover>.act(_, name, cutover) {
+    @cutovers.has(cutover) and not is_done(cutover, saved.get(name))
+  }
+
+  claim before HandlerFor<Cutover>.act(_, name, cutover) {
+    every earlier in @cutovers {
+      earlier.date >= cutover.date
+        or is_done(earlier, saved.get(name))
+        or has_succeeded(name, earlier)
+    }
+  }
+
+  claim before HandlerFor<Cutover>.act(_, _, cutover, time) {
+    any clock.sleep_until(until, _) returned :woke { is_when_due(until, cutover, time, @zone) }
+  }
+
+  // A restart skips what was reported as done, so a false report would lose a run.
+  claim before tell<Cutover>(_, run) {
+    run.outcome is not :succeeded or has_succeeded(run.handler, run.cutover)
+  }
+
+  // Nothing is run or reported unless all of the progress has been accepted.
+  claim before HandlerFor.act(_, _, _) { Schedule.first_refusal returned none }
+  claim before tell(_, _) { Schedule.first_refusal returned none }
+
+  claim every Schedule.first_refusal(_, _, _, _) returned found {
+    if found is some(refusal) { fails RefusedProgress(refusal) }
+  }
+
+  // Each step down is the only way to an action, so no run escapes the claims below.
+  claim never uses HandlerFor.act except [run_in_order]
+  claim run_all.calls.size <= 1
+
+  // It never gives up by itself.
+  claim if fails {
+    first_repeat returned some(_)
+      or Schedule.first_refusal returned some(_)
+      or tell failed _
+      or was_interrupted()
+  }
+
+  runs.keeping(
+    () => run_all(self, handlers().map(generic_handler), saved, run => report(plain_run(run)))
+  )
+}
+
+// These two aren't methods, since one could clash with a method that a program has given the type.
+
+fn generic_handler(handler: Handler) -> HandlerFor<Cutover> {
+  claim result.name == handler.name and result.time == handler.time
+
+  HandlerFor { name: handler.name, time: handler.time, action: handler.action }
+}
+
+fn plain_run(run: RunFor<Cutover>) -> Run {
+  RunFor { handler, cutover, attempt, outcome, progress } = run
+  Run { handler, cutover, attempt, outcome, progress }
+}
