@@ -10,7 +10,7 @@ must only panic explicitly
 
 part ballot, ballot_rotation, refusal, schedule
 part handlers/types, handlers/one_contest, handlers/whole_ballot
-part handlers/run_all, handlers/retry, handlers/named_calls, handlers/specs
+part handlers/run_all, handlers/retry, handlers/named_calls, handlers/specs, handlers/promises
 
 import time { Date, Hour, MinuteOrSecond, TimeOfDay }
 import zone { Zone }

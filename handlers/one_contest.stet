@@ -51,60 +51,27 @@ pub fn Rotation.run_handlers<E: Copy>(
   report: scope concurrent fn(Run) fails E,
   saved: Map<Text, Progress> = Map(),
 ) fails E | RepeatedHandler | RefusedProgress | Stopped uses Clock, Timer, tasks {
-  // No handler is left out. A claim can only call `handlers` if their actions use no ports, so the
-  // next one is needed too. It leads to run_all's claim, which is about any handlers.
+  // promises.stet explains these claims, and why both kinds of rotation list them.
   claim if succeeds {
     every handler in handlers() {
       is_finished(handler.name, @cutovers, saved.get(handler.name))
     }
   }
 
-  claim if succeeds {
-    any run_all<Rotation>(rotation, _, given) returned _ {
-      rotation.cutovers == @cutovers and identical(given, saved)
-    }
-  }
-
-  // An action only gets a cutover that it owes, after the earlier ones, and never early.
-  claim before HandlerFor<Cutover>.act(_, name, cutover) {
-    @cutovers.has(cutover) and not is_done(cutover, saved.get(name))
-  }
-
-  claim before HandlerFor<Cutover>.act(_, name, cutover) {
-    every earlier in @cutovers {
-      earlier.date >= cutover.date
-        or is_done(earlier, saved.get(name))
-        or has_succeeded(name, earlier)
-    }
-  }
-
-  claim before HandlerFor<Cutover>.act(_, _, cutover, time) {
-    any clock.sleep_until(until, _) returned :woke { is_when_due(until, cutover, time, @zone) }
-  }
-
-  // A restart skips what was reported as done, so a false report would lose a run.
-  claim before tell<Cutover>(_, run) {
-    run.outcome is not :succeeded or has_succeeded(run.handler, run.cutover)
-  }
-
-  // Nothing is run or reported unless all of the progress has been accepted.
-  claim before HandlerFor.act(_, _, _) { Schedule.first_refusal returned none }
-  claim before tell(_, _) { Schedule.first_refusal returned none }
-
-  claim every Schedule.first_refusal(_, _, _, _) returned found {
-    if found is some(refusal) { fails RefusedProgress(refusal) }
-  }
-
-  // Each step down is the only way to an action, so no run escapes the claims below.
+  claim if succeeds { ran_all_with(self, saved) }
+  claim if fails { had_to_give_up() }
+  claim before HandlerFor.act(_, _, _) { is_start_accepted() }
+  claim before HandlerFor<Cutover>.act(_, name, given) { is_owed(given, name, @cutovers, saved) }
+  claim before HandlerFor<Cutover>.act(_, name, given) { is_next(given, name, @cutovers, saved) }
+  claim before HandlerFor<Cutover>.act(_, _, given, time) { has_waited_for(given, time, @zone) }
+  claim before tell(_, _) { is_start_accepted() }
+  claim before tell<Cutover>(_, run) { is_no_false_success(run) }
   claim never uses HandlerFor.act except [run_in_order]
   claim run_all.calls.size <= 1
 
-  // It never gives up by itself.
-  claim if fails {
-    first_repeat returned some(_)
-      or Schedule.first_refusal returned some(_)
-      or tell failed _
-      or was_interrupted()
+  // A refusal reaches the caller unchanged.
+  claim every Schedule.first_refusal(_, _, _, _) returned found {
+    if found is some(refusal) { fails RefusedProgress(refusal) }
   }
 
   runs.keeping(

@@ -14,41 +14,34 @@ pub fn BallotRotation.run_handlers<E: Copy>(
   report: scope concurrent fn(BallotRun) fails E,
   saved: Map<Text, Progress> = Map(),
 ) fails E | RepeatedHandler | RefusedBallotProgress | Stopped uses Clock, Timer, tasks {
+  // promises.stet explains these claims, and why both kinds of rotation list them.
   claim if succeeds {
     every handler in handlers() {
       is_finished(handler.name, @cutovers, saved.get(handler.name))
     }
   }
 
-  claim if succeeds {
-    any run_all<BallotRotation>(rotation, _, given) returned _ {
-      rotation.cutovers == @cutovers and identical(given, saved)
-    }
+  claim if succeeds { ran_all_with(self, saved) }
+  claim if fails { had_to_give_up() }
+  claim before HandlerFor.act(_, _, _) { is_start_accepted() }
+  claim before HandlerFor<BallotCutover>.act(_, name, given) {
+    is_owed(given, name, @cutovers, saved)
   }
 
-  claim before HandlerFor<BallotCutover>.act(_, name, cutover) {
-    @cutovers.has(cutover) and not is_done(cutover, saved.get(name))
+  claim before HandlerFor<BallotCutover>.act(_, name, given) {
+    is_next(given, name, @cutovers, saved)
   }
 
-  claim before HandlerFor<BallotCutover>.act(_, name, cutover) {
-    every earlier in @cutovers {
-      earlier.date >= cutover.date
-        or is_done(earlier, saved.get(name))
-        or has_succeeded(name, earlier)
-    }
+  claim before HandlerFor<BallotCutover>.act(_, _, given, time) {
+    has_waited_for(given, time, @zone)
   }
 
-  claim before HandlerFor<BallotCutover>.act(_, _, cutover, time) {
-    any clock.sleep_until(until, _) returned :woke { is_when_due(until, cutover, time, @zone) }
-  }
+  claim before tell(_, _) { is_start_accepted() }
+  claim before tell<BallotCutover>(_, run) { is_no_false_success(run) }
+  claim never uses HandlerFor.act except [run_in_order]
+  claim run_all.calls.size <= 1
 
-  claim before tell<BallotCutover>(_, run) {
-    run.outcome is not :succeeded or has_succeeded(run.handler, run.cutover)
-  }
-
-  claim before HandlerFor.act(_, _, _) { Schedule.first_refusal returned none }
-  claim before tell(_, _) { Schedule.first_refusal returned none }
-
+  // A refusal reaches the caller with the titles to look at.
   claim every Schedule.first_refusal(_, _, _, _) returned found {
     if found is some(refusal) {
       fails RefusedBallotProgress(given)
@@ -57,16 +50,6 @@ pub fn BallotRotation.run_handlers<E: Copy>(
         and given.reason == refusal.reason
         and given.titles == @differing_titles(saved.get(refusal.handler))
     }
-  }
-
-  claim never uses HandlerFor.act except [run_in_order]
-  claim run_all.calls.size <= 1
-
-  claim if fails {
-    first_repeat returned some(_)
-      or Schedule.first_refusal returned some(_)
-      or tell failed _
-      or was_interrupted()
   }
 
   runs.keeping(() => run_all(self, handlers(), saved, report))
