@@ -20,7 +20,7 @@ pub fn Handler.new<E: Shown>(name: Str, action: concurrent fn(Cutover) fails E) 
 
   claim result.name == name and result.time is none
 
-  Handler { name, action: HandlerFor<Cutover>.new(name, action).action }
+  Handler { name, action: stored_action(action) }
 }
 
 // Has the handler run at this time on each open day, as `HandlerFor.at` describes.

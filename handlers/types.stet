@@ -19,7 +19,15 @@ pub fn HandlerFor.new<C, E: Shown>(name: Str, action: concurrent fn(C) fails E) 
 
   claim result.name == name and result.time is none
 
-  HandlerFor { name, action: cutover => action(cutover) catch e { fail Failure { reason: "{e}" } } }
+  HandlerFor { name, action: stored_action(action) }
+}
+
+// Turns the action's failures into text, so that handlers which fail in different ways fit in one
+// list.
+fn stored_action<C, E: Shown>(action: concurrent fn(C) fails E) -> later fn(C) fails Failure {
+  from action
+
+  cutover => action(cutover) catch e { fail Failure { reason: "{e}" } }
 }
 
 // Has the handler run at this time on each open day, by the clocks of the rotation's zone, in place
