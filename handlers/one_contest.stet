@@ -88,6 +88,13 @@ fn generic_handler(handler: Handler) -> HandlerFor<Cutover> {
 }
 
 fn plain_run(run: RunFor<Cutover>) -> Run {
+  // What's proved of a RunFor holds for the Run that `report` gets, since nothing is changed.
+  claim result.handler == run.handler
+    and result.cutover == run.cutover
+    and result.attempt == run.attempt
+    and result.outcome == run.outcome
+    and identical(result.progress, run.progress)
+
   RunFor { handler, cutover, attempt, outcome, progress } = run
   Run { handler, cutover, attempt, outcome, progress }
 }
