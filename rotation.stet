@@ -1,5 +1,5 @@
-// Rotates the order of candidates on each open day of early voting. This file has one contest's
-// schedule, and ballot_rotation.stet has a whole ballot's.
+// Rotates the order of candidates on each open day of early voting. This file lists the module's
+// parts, and has one contest's schedule.
 
 pub module
 
@@ -8,9 +8,15 @@ must be proved
 // A panic here would stop every handler, or leave a polling site without an order.
 must only panic explicitly
 
-part ballot, ballot_rotation, refusal, schedule
+// A whole ballot, and its schedule.
+part ballot, ballot_rotation
+
+// What both kinds of rotation share.
+part names, open_days, problem, refusal, schedule
+
+// What offices call to run their handlers, and then how that's done and what's claimed of it.
 part handlers/types, handlers/one_contest, handlers/whole_ballot
-part handlers/run_all, handlers/retry, handlers/named_calls, handlers/specs, handlers/promises
+part handlers/run_all, handlers/retry, handlers/named_calls, handlers/promises, handlers/specs
 
 import time { Date, Hour, MinuteOrSecond, TimeOfDay }
 import zone { Zone }
@@ -58,25 +64,6 @@ pub type Rotation {
         and @cutovers[earlier].date < @cutovers[later].date
     }
   }
-
-pub type Problem =
-  | no_candidates
-  | repeated_candidate(Text)
-  | no_open_days
-  | year_out_of_range(Date)
-  | date_skipped_by_zone(Date)
-
-pub Problem is Shown {
-  fn text(self) -> Text {
-    match self {
-      :no_candidates => "the base order has no candidates"
-      :repeated_candidate(name) => "the base order has {name} more than once"
-      :no_open_days => "the calendar has no open days"
-      :year_out_of_range(date) => "{date} isn't in the years 1 to 9998"
-      :date_skipped_by_zone(date) => "the time zone skips all of {date}, so it has to be closed"
-    }
-  }
-}
 
 pub fn Rotation.new(
   take base_order: List<Text>,
@@ -136,86 +123,4 @@ pub fn Rotation.cutovers_after(self, moment: Moment) -> [Cutover] {
   claim result == @cutovers.filter(cutover => cutover.at > moment)
 
   @cutovers[@count_until(moment)..]
-}
-
-fn first_repeat(names: [Text]) -> Text? {
-  claim (result is none) == has_no_repeats(names)
-  claim if result is some(name) { is_repeated(name, names) }
-
-  var seen = Set<Text>()
-  for index, name in names {
-    invariant every other: Text { seen.has(other) == names[..index].has(other) }
-
-    if seen.has(name) { return name }
-    seen.add(name)
-  }
-
-  none
-}
-
-fn first_instant(date: Date, zone: Zone) -> Moment fails Problem {
-  claim succeeds == can_be_open(date, zone)
-  claim if succeeds { is_first_instant(result, date, zone) }
-
-  // Local times are clamped in the years 0 and 9999, so a day's start can't be trusted there.
-  if date.year is 0 | 9999 { fail :year_out_of_range(date) }
-
-  // A zone can skip a whole date, as Samoa did in 2011. Nobody would see that day's order, so its
-  // shift would be lost.
-  at = zone.start_of_day(date)
-  if zone.to_local(at).date != date { fail :date_skipped_by_zone(date) }
-  at
-}
-
-// The claims above are written in terms of these definitions.
-
-// Whether the zone's clocks show `date` at `at`, and only earlier dates before then.
-pub spec fn is_first_instant(at: Moment, date: Date, zone: Zone) -> Bool {
-  zone.to_local(at).date == date and every earlier: Moment {
-    if earlier < at { zone.to_local(earlier).date < date }
-  }
-}
-
-pub spec fn is_valid_order(names: [Text]) -> Bool { names.size > 0 and has_no_repeats(names) }
-
-pub spec fn has_no_repeats(names: [Text]) -> Bool {
-  every i in 0..names.size {
-    every j in 0..i { names[i] != names[j] }
-  }
-}
-
-pub spec fn is_repeated(name: Str, names: [Text]) -> Bool {
-  any i in 0..names.size { names[i] == name and names[..i].has(name) }
-}
-
-// Whether the input really has this problem, so that the office is told the right thing to change.
-pub spec fn is_true_of(problem: Problem, names: [Text], calendar: Calendar, zone: Zone) -> Bool {
-  match problem {
-    :no_candidates => names.size == 0
-    :repeated_candidate(name) => is_repeated(name, names)
-    :no_open_days => every date: Date { not calendar.is_open(date) }
-    :year_out_of_range(date) => calendar.is_open(date) and not (1 <= date.year <= 9998)
-    :date_skipped_by_zone(date) => calendar.is_open(date)
-      and every at: Moment { not is_first_instant(at, date, zone) }
-  }
-}
-
-// Whether nothing is wrong with the open days before the one that the problem gives, if it gives
-// one.
-spec fn is_earliest(problem: Problem, calendar: Calendar, zone: Zone) -> Bool {
-  match problem {
-    :no_candidates | :repeated_candidate(_) | :no_open_days => true
-    :year_out_of_range(date)
-      | :date_skipped_by_zone(date) => every earlier in calendar.open_days() {
-        if earlier < date { can_be_open(earlier, zone) }
-      }
-  }
-}
-
-pub spec fn is_valid_calendar(calendar: Calendar, zone: Zone) -> Bool {
-  calendar.open_days().size > 0 and every date in calendar.open_days() { can_be_open(date, zone) }
-}
-
-pub spec fn can_be_open(date: Date, zone: Zone) -> Bool {
-  1 <= date.year <= 9998 and zone.to_local(zone.start_of_day(date)).date == date
 }
