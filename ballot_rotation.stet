@@ -50,10 +50,7 @@ pub fn BallotRotation.new(
   claim succeeds == (is_valid_ballot(old contests) and is_valid_calendar(old calendar, old zone))
   claim if fails BallotProblem(problem) { is_first_problem(problem, old contests) }
   claim if fails Problem(problem) {
-    is_valid_ballot(old contests)
-      and problem is not :no_candidates
-      and is_true_of(problem, [], old calendar, old zone)
-      and is_earliest(problem, old calendar, old zone)
+    is_valid_ballot(old contests) and is_first_calendar_problem(problem, old calendar, old zone)
   }
 
   // A refusal builds no day's ballot, so it's prompt however large that is.
@@ -61,12 +58,7 @@ pub fn BallotRotation.new(
 
   check_contests(contests)
 
-  dates = calendar.open_days()
-  if dates.is_empty() { fail Problem.no_open_days }
-
-  // Every day is checked before any ballot is built, since a wrong calendar may have millions.
-  starts = dates.map(date => first_instant(date, zone))
-
+  (dates, starts) = checked_open_days(calendar, zone)
   var cutovers = List<BallotCutover>()
   for index, date in dates {
     at = starts[index]

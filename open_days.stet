@@ -3,6 +3,24 @@
 
 part of rotation
 
+// Returns the open days and the first instant of each, earliest first. Call it before building any
+// day's order, since a wrong calendar may have millions of days.
+fn checked_open_days(calendar: Calendar, zone: Zone) -> (List<Date>, List<Moment>) fails Problem {
+  claim succeeds == is_valid_calendar(calendar, zone)
+  claim if fails problem { is_first_calendar_problem(problem, calendar, zone) }
+  claim if succeeds {
+    result.0 == calendar.open_days()
+      and result.1.size == result.0.size
+      and every index, date in result.0 { is_first_instant(result.1[index], date, zone) }
+  }
+
+  dates = calendar.open_days()
+  if dates.is_empty() { fail :no_open_days }
+
+  starts = dates.map(date => first_instant(date, zone))
+  (dates, starts)
+}
+
 fn first_instant(date: Date, zone: Zone) -> Moment fails Problem {
   claim succeeds == can_be_open(date, zone)
   claim if succeeds { is_first_instant(result, date, zone) }

@@ -26,6 +26,18 @@ pub spec fn is_true_of(problem: Problem, names: [Text], calendar: Calendar, zone
   match problem {
     :no_candidates => names.size == 0
     :repeated_candidate(name) => is_repeated(name, names)
+    else => is_true_of_calendar(problem, calendar, zone)
+  }
+}
+
+// Whether it's the calendar that has this problem, and no earlier day has one.
+spec fn is_first_calendar_problem(problem: Problem, calendar: Calendar, zone: Zone) -> Bool {
+  is_true_of_calendar(problem, calendar, zone) and is_earliest(problem, calendar, zone)
+}
+
+spec fn is_true_of_calendar(problem: Problem, calendar: Calendar, zone: Zone) -> Bool {
+  match problem {
+    :no_candidates | :repeated_candidate(_) => false
     :no_open_days => every date: Date { not calendar.is_open(date) }
     :year_out_of_range(date) => calendar.is_open(date) and not (1 <= date.year <= 9998)
     :date_skipped_by_zone(date) => calendar.is_open(date)

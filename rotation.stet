@@ -88,12 +88,7 @@ pub fn Rotation.new(
   // A name that was listed twice would come first twice as often as the others.
   if first_repeat(base_order) is some(name) { fail :repeated_candidate(name) }
 
-  dates = calendar.open_days()
-  if dates.is_empty() { fail :no_open_days }
-
-  // Every day is checked before any order is built, since a wrong calendar may have millions.
-  starts = dates.map(date => first_instant(date, zone))
-
+  (dates, starts) = checked_open_days(calendar, zone)
   var cutovers = List<Cutover>()
   for index, date in dates {
     at = starts[index]
