@@ -3,14 +3,14 @@
 
 must be proved
 
-part proved_ballot
+part proved_ballot, proved_restarts
 
 import time { Date }
 import zone { Zone }
 import ./order { is_rotated }
 import ./rotation {
   BallotCutover, BallotRotation, Calendar, Cutover, Progress, RefusedProgress, Rotation, Schedule,
-  has_begun, is_advanced, is_advanced_by, is_rotated_ballot,
+  has_begun, is_advanced_by, is_rotated_ballot,
 }
 
 // Whether `date` is the latest that the clocks have shown by `moment`. That's just the local date,
@@ -98,75 +98,11 @@ pub fn a_run_counts_for_just_its_order(edit progress: Progress, cutover: Cutover
   progress.add(cutover)
 }
 
-// Progress that's accepted skips no midnight that's still to come, and what's left to run comes
-// after all of it, so an old ballot never replaces a newer one.
-pub proof fn accepted_progress_is_in_the_past(rotation: Rotation, progress: Progress, now: Moment) {
-  require rotation.accepts(progress, now)
-
-  claim every cutover in rotation.cutovers {
-    if progress.has(cutover) { cutover.at <= now }
-  }
-
-  claim every cutover in rotation.cutovers {
-    progress.has(cutover) or every day: Date {
-      if progress.has_day(day) { day < cutover.date }
-    }
-  }
-}
-
-// With the same schedule, and a clock that hasn't gone back, a restart accepts the progress that
-// was reported after any number of cutovers.
-pub proof fn an_unchanged_restart_is_accepted(
-  rotation: Rotation,
-  saved: Progress?,
-  start: Moment,
-  count: Size,
-  reported: Progress,
-  restart: Moment,
-) {
-  require rotation.accepts(saved, start), start <= restart
-  require count <= rotation.cutovers.size, is_advanced(reported, saved, rotation.cutovers[..count])
-  require every cutover in rotation.cutovers[..count] { cutover.at <= restart }
-
-  claim rotation.accepts(reported, restart)
-}
-
-// Cutting back clears a refusal, and leaves just that day and the later ones to be run.
-pub fn cutting_back_clears_a_refusal(
-  rotation: Rotation,
-  edit progress: Progress,
-  refusal: RefusedProgress,
-  now: Moment,
-) {
-  proved require rotation.is_true_refusal(refusal, progress, now)
-
-  claim rotation.accepts(progress, now)
-  claim every cutover in rotation.cutovers {
-    progress.has(cutover) == (cutover.date < refusal.run_again_from)
-  }
-
-  // What's left is before a day that has begun, or before the first open day.
-  proof passed_days_have_begun(rotation, now)
-  prove every index, cutover in rotation.cutovers {
-    if index > 0 and cutover.date == refusal.run_again_from { cutover.at <= now }
-  }
-
-  progress.cut_back_before(refusal.run_again_from)
-}
-
 // A cutover has passed exactly when its date has come.
 proof fn passed_by_date<S: Schedule>(rotation: S, today: Date, moment: Moment) {
   require is_today(today, moment, rotation.zone())
 
   claim every cutover in rotation.cutovers() {
     (cutover.at() <= moment) == (cutover.date() <= today)
-  }
-}
-
-proof fn passed_days_have_begun<S: Schedule>(rotation: S, now: Moment) {
-  claim every cutover in rotation.cutovers() {
-    every day: Date {
-      if cutover.at() <= now and day <= cutover.date() { has_begun(day, now, rotation.zone()) }
-    }
   }
 }

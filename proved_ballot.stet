@@ -96,60 +96,3 @@ pub fn a_run_counts_for_just_its_ballot(edit progress: Progress, cutover: Ballot
 
   progress.add(cutover)
 }
-
-pub proof fn accepted_ballot_progress_is_in_the_past(
-  rotation: BallotRotation,
-  progress: Progress,
-  now: Moment,
-) {
-  require rotation.accepts(progress, now)
-
-  claim every cutover in rotation.cutovers {
-    if progress.has(cutover) { cutover.at <= now }
-  }
-
-  claim every cutover in rotation.cutovers {
-    progress.has(cutover) or every day: Date {
-      if progress.has_day(day) { day < cutover.date }
-    }
-  }
-}
-
-pub proof fn an_unchanged_ballot_is_accepted(
-  rotation: BallotRotation,
-  saved: Progress?,
-  start: Moment,
-  count: Size,
-  reported: Progress,
-  restart: Moment,
-) {
-  require rotation.accepts(saved, start), start <= restart
-  require count <= rotation.cutovers.size,
-    is_advanced_by(reported, saved, rotation.cutovers[..count])
-  require every cutover in rotation.cutovers[..count] { cutover.at <= restart }
-
-  claim rotation.accepts(reported, restart)
-}
-
-// A RefusedBallotProgress has the day and the reason of a refusal like this one.
-pub fn cutting_back_clears_a_ballots_refusal(
-  rotation: BallotRotation,
-  edit progress: Progress,
-  refusal: RefusedProgress,
-  now: Moment,
-) {
-  proved require rotation.is_true_refusal(refusal, progress, now)
-
-  claim rotation.accepts(progress, now)
-  claim every cutover in rotation.cutovers {
-    progress.has(cutover) == (cutover.date < refusal.run_again_from)
-  }
-
-  // What's left is before a day that has begun, or before the first open day.
-  proof passed_days_have_begun(rotation, now)
-  prove every index, cutover in rotation.cutovers {
-    if index > 0 and cutover.date == refusal.run_again_from { cutover.at <= now }
-  }
-
-  progress.cut_back_before(refusal.run_again_from)
-}
