@@ -1,9 +1,11 @@
 // What one handler has succeeded for, and how that's saved.
 
+part published
+
 import crc
 import json { Json }
 import time { Date }
-import ./rotation { Ballot, BallotCutover, Cutover, DayStart, ProgressQuery }
+import ./rotation { Ballot, BallotCutover, Cutover }
 
 // The cutovers that one handler has succeeded for. Save it as "{progress}", which is one line of
 // text, and load that with `Progress.parse`.
@@ -11,31 +13,26 @@ import ./rotation { Ballot, BallotCutover, Cutover, DayStart, ProgressQuery }
 // It keeps the days that have since been closed, since they may be reopened.
 pub type Progress {
   // Every Run has a copy, so without sharing, a long calendar would take quadratic time.
-  ballots: Frozen<Map<Date, Published>>,
+  days: Frozen<Map<Date, Published>>,
 }
 
 Progress is Equal
-
-// One contest's `order`, or else an empty one and a whole `ballot`. That's shared, since each save
-// would otherwise copy every earlier day's. A cutover's instant is left out, so that new rules for
-// the zone don't undo any progress.
-internal data Published is Json { open_day: Int, order: List<Text>, ballot: Frozen<Ballot>? = none }
 
 // The progress of a handler that has never run.
 pub fn Progress.new() -> Progress {
   claim every day: Date { not result.has_day(day) }
 
-  Progress { ballots: Frozen.of(Map()) }
+  Progress { days: Frozen.of(Map()) }
 }
 
 // Whether the handler has succeeded for a cutover with this date and open-day number, and this
 // order or whole ballot.
 pub fn Progress.has<C: ProgressQuery>(self, cutover: C) -> Bool {
-  @ballots.get(cutover.date()) is some(published) and cutover.is_published_as(published)
+  @days.get(cutover.date()) is some(published) and cutover.is_published_as(published)
 }
 
 // Whether the handler has succeeded for this day, with any number and order.
-pub spec fn Progress.has_day(self, day: Date) -> Bool { @ballots.has(day) }
+pub spec fn Progress.has_day(self, day: Date) -> Bool { @days.has(day) }
 
 // Returns the whole ballot that the handler has succeeded for on this day, if there is one.
 internal fn Progress.ballot_for(self, day: Date) -> read Ballot? {
@@ -48,8 +45,7 @@ internal fn Progress.ballot_for(self, day: Date) -> read Ballot? {
     if cutover.date == day and @has(cutover) { result == cutover.ballot }
   }
 
-  published = try @ballots.get(day)
-  (try published.ballot).value
+  (try @days.get(day)).whole_ballot()
 }
 
 // Returns the latest day that the handler has succeeded for, if there is one.
@@ -59,7 +55,7 @@ pub fn Progress.latest_day(self) -> Date? {
     if @has_day(day) { result is some(latest) and day <= latest }
   }
 
-  @ballots.keys().max()
+  @days.keys().max()
 }
 
 // Forgets `day` and every later one, so that the handler runs for them again.
@@ -73,10 +69,10 @@ pub fn Progress.cut_back_before(edit self, day: Date) {
     @has(cutover) == ((old self).has(cutover) and cutover.date < day)
   }
 
-  @ballots = Frozen.of(@ballots.filter((date, _) => date < day))
+  @days = Frozen.of(@days.filter((date, _) => date < day))
 }
 
-internal fn Progress.add<C: DayStart>(edit self, cutover: C) {
+internal fn Progress.add<C: Publishable>(edit self, cutover: C) {
   claim every day: Date {
     @has_day(day) == ((old self).has_day(day) or day == cutover.date())
   }
@@ -100,7 +96,7 @@ internal fn Progress.add<C: DayStart>(edit self, cutover: C) {
       }
   }
 
-  @ballots.edit_value(ballots => ballots[cutover.date()] = cutover.published())
+  @days.edit_value(days => days[cutover.date()] = cutover.published())
 }
 
 // Reads what "{progress}" gave. It returns none for anything else, such as a text that's damaged.
@@ -108,18 +104,19 @@ pub fn Progress.parse(saved: [u8]) -> Progress? {
   (sum, rest) = (try saved.utf8()).cut(' ')
   body = try rest
   if sum != checksum(body) { return none }
-  Progress { ballots: Frozen.of((try json.try_decode<Saved>(body)).ballots) }
+  Progress { days: Frozen.of((try json.try_decode<Saved>(body)).ballots) }
 }
 
 pub Progress is Shown, FromText {
   fn text(self) -> Text {
-    body = json.encode(Saved { ballots: @ballots })
+    body = json.encode(Saved { ballots: @days })
     "{checksum(body)} {body}"
   }
 
   fn read(text: Str) -> Progress? { Progress.parse(text) }
 }
 
+// Offices have this on disk, so `ballots` has to keep its name.
 data Saved { ballots: Map<Date, Published> }
 
 Saved is Json { is_saved = true }

@@ -23,7 +23,7 @@ import zone { Zone }
 import ./calendar
 import ./due { first_reaching, has_reached }
 import ./order { is_rotated, rotated }
-import ./progress { Published }
+import ./progress { Publishable }
 
 pub type Calendar = calendar.Calendar
 pub type Progress = progress.Progress

@@ -17,20 +17,7 @@ internal trait Schedule {
 }
 
 // A Cutover or a BallotCutover.
-internal trait DayStart: ProgressQuery + Copy + Equal + Owned {
-  at(self) -> Moment
-
-  // What a handler's progress keeps, once it has succeeded for this cutover.
-  published(self) -> Published
-}
-
-// What `Progress.has` takes: either kind of cutover, which may be in a Frozen or a Box.
-internal trait ProgressQuery {
-  date(self) -> Date
-
-  // Whether this is what's kept for that cutover, which is checked without a copy.
-  is_published_as(self, published: Published) -> Bool
-}
+internal trait DayStart: Publishable + Copy + Equal + Owned { at(self) -> Moment }
 
 pub Rotation is Schedule {
   fn cutovers(self) -> [Cutover] { @cutovers }
@@ -58,37 +45,12 @@ pub BallotRotation is Schedule {
   }
 }
 
-pub Cutover is DayStart, ProgressQuery {
-  fn date(self) -> Date { @date }
+pub Cutover is DayStart {
   fn at(self) -> Moment { @at }
-  fn published(self) -> Published { Published { open_day: @open_day, order: @order } }
-
-  fn is_published_as(self, published: Published) -> Bool {
-    published.open_day == @open_day and published.order == @order and published.ballot is none
-  }
 }
 
-pub BallotCutover is DayStart, ProgressQuery {
-  fn date(self) -> Date { @date }
+pub BallotCutover is DayStart {
   fn at(self) -> Moment { @at }
-
-  fn published(self) -> Published {
-    Published { open_day: @open_day, order: [], ballot: Frozen.of(@ballot) }
-  }
-
-  fn is_published_as(self, published: Published) -> Bool {
-    published.open_day == @open_day and published.ballot is some(ballot) and ballot.value == @ballot
-  }
-}
-
-pub Frozen<C: ProgressQuery + Owned> is ProgressQuery {
-  fn date(self) -> Date { @value.date() }
-  fn is_published_as(self, published: Published) -> Bool { @value.is_published_as(published) }
-}
-
-pub Box<C: ProgressQuery> is ProgressQuery {
-  fn date(self) -> Date { @value.date() }
-  fn is_published_as(self, published: Published) -> Bool { @value.is_published_as(published) }
 }
 
 // This compares instants and not local dates, because a clock that falls back just after midnight
