@@ -9,6 +9,12 @@ pub fn day(text: Str) -> time.Date { time.Date.parse(text) else panic("not a dat
 
 pub fn moment(text: Str) -> Moment { time.parse(text) else panic("not a time: {text}") }
 
+// A time in Chicago in the fall of 2026, such as "11-01T12:00:00". In the hour that's repeated on
+// November 1, it's the first.
+pub fn local(time: Str) -> Moment {
+  moment("2026-{time}{if time < "11-01T02" { "-05:00" } else { "-06:00" }}")
+}
+
 pub fn zone_named(name: Str) -> Zone { tzdata.load(name) else panic("not a zone: {name}") }
 
 // Rotates A, B and C.
@@ -47,4 +53,12 @@ pub fn whole_ballot(
 ) -> BallotRotation {
   calendar = Calendar { first: day("2026-10-29"), last: day("2026-11-02"), closed: closed.map(day) }
   BallotRotation.new(contests, calendar, zone_named("America/Chicago"))
+}
+
+// The same days, with only the mayor's A, B and C on the ballot.
+pub fn just_mayor() -> BallotRotation { whole_ballot([Contest { ..mayor(), fixed_lines: [] }]) }
+
+// The same days and names, as a rotation of one contest.
+pub fn one_contest() -> Rotation {
+  abc("America/Chicago", "2026-10-29", "2026-11-02", ["2026-10-31"])
 }

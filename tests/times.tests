@@ -1,74 +1,20 @@
 // Runs handlers that have a time of day.
 
 import clock { FakeClock }
-import rotation {
-  Ballot, BallotCutover, BallotHandler, BallotRotation, BallotRun, Contest, Handler, Progress,
-  RefusedBallotProgress, Stopped,
-}
+import rotation { BallotHandler, RefusedBallotProgress, Stopped }
 import sim
 import tasks
-import ../samples { abc, day, mayor, moment, progress_of, whole_ballot }
-
-// What outlives a restart: the text of each handler's progress, and a record of the calls.
-shared port Office = Records { call, note, saved, take_calls, cutovers }
-
-type Records {
-  calls: Map<Text, List<(Text, Moment)>> = Map(),
-  given: Map<Text, List<BallotCutover>> = Map(),
-  progress: Map<Text, Text> = Map(),
-}
-
-// Returns how many calls of this handler have been recorded, counting this one.
-fn Records.call(edit self, handler: Str, order: [Text], at: Moment) -> Int {
-  edit calls = @calls.get_or_insert(handler, [])
-  calls.push((order.join(""), at))
-  calls.size
-}
-
-fn Records.note(edit self, run: BallotRun) {
-  @given.get_or_insert(run.handler, []).push(run.cutover)
-  if run.outcome is :succeeded { @progress[run.handler] = "{run.progress}" }
-}
-
-fn Records.saved(self) -> Map<Text, Progress> {
-  Map.of(
-    @progress.entry_list(),
-    entry => (entry.key, Progress.parse(entry.value) else panic("it's damaged")),
-  )
-}
-
-fn Records.take_calls(edit self, handler: Str) -> List<(Text, Moment)> {
-  @calls.swap_remove(handler) else []
-}
-
-fn Records.cutovers(self, handler: Str) -> List<BallotCutover> { @given.get(handler) else [] }
+import ../samples { abc, day, just_mayor, local, moment, one_contest, progress_of }
+import ./office { Office, Records, ballot_handler, handler, log_call, record, timed_orders }
 
 with Office = Records {}, Clock = FakeClock { ms: local("10-12T12:00:00").ms() }
 
-// A time in Chicago in 2026, such as "11-01T12:00:00". In the repeated hour, it's the first.
-fn local(time: Str) -> Moment {
-  moment("2026-{time}{if time < "11-01T02" { "-05:00" } else { "-06:00" }}")
-}
-
 fn utc(time: Str) -> Moment { moment("2026-{time}Z") }
 
-fn election() -> BallotRotation { whole_ballot([Contest { ..mayor(), fixed_lines: [] }]) }
-
-fn names_on(ballot: Ballot) -> List<Text> { ballot.contests[0].lines }
-
-data Down {}
-
-// Its first `failures` runs fail, and its first takes `first_run`.
-fn handler(name: Str, failures: Int = 0, first_run: Duration = 0s) -> BallotHandler {
-  BallotHandler.new(name, cutover => {
-    calls = Office.call(name, names_on(cutover.ballot), Clock.now())
-    if calls == 1 { _ = tasks.sleep(first_run) }
-    if calls <= failures { fail Down {} }
-  })
-}
-
+// Each start has a log of its own.
 fn run(handlers: scope fn() -> List<BallotHandler>) {
-  election().run_handlers(handlers, Office.note, Office.saved())
+  Office.clear_log()
+  just_mayor().run_handlers(handlers, record, Office.saved())
 }
 
 fn run_until(stop: Moment, handlers: scope fn() -> List<BallotHandler>) {
@@ -96,88 +42,87 @@ fn at_midnight() -> List<(Text, Moment)> {
 }
 
 test "a handler runs at its time, for the same cutovers as one that runs at midnight" {
-  run(() => [handler("sites").at(6, 0), handler("preview")])
-  expect Office.take_calls("sites") == at_six()
-  expect Office.take_calls("preview") == at_midnight()
-  expect Office.cutovers(each("sites", "preview")) == election().cutovers
+  run(() => [ballot_handler("sites").at(6, 0), ballot_handler("preview")])
+  expect timed_orders("sites") == at_six()
+  expect timed_orders("preview") == at_midnight()
+  expect Office.runs(each("sites", "preview")).map(reported => reported.cutover)
+    == just_mayor().cutovers
   expect Office.saved()["sites"] == Office.saved()["preview"]
   expect Clock.now() == utc("11-02T12:00:00")
 }
 
-fn for_one_contest(name: Str) -> Handler {
-  Handler.new(name, cutover => { _ = Office.call(name, cutover.order, Clock.now()) })
-}
-
 test "one contest's handlers run at the same times" {
-  abc("America/Chicago", "2026-10-29", "2026-11-02", ["2026-10-31"])
-    .run_handlers(() => [for_one_contest("sites").at(6, 0), for_one_contest("preview")], _ => {})
-  expect Office.take_calls("sites") == at_six()
-  expect Office.take_calls("preview") == at_midnight()
+  one_contest().run_handlers(() => [handler("sites").at(6, 0), handler("preview")], _ => {})
+  expect timed_orders("sites") == at_six()
+  expect timed_orders("preview") == at_midnight()
   expect Clock.now() == utc("11-02T12:00:00")
 }
 
 test "a start before the time catches up on earlier days, while today's ballot is in force" {
   start = local("11-01T03:00:00")
   set_clock(start)
-  run(() => [handler("sites").at(6, 0)])
-  expect Office.take_calls("sites") == [("ABC", start), ("BCA", start)] + at_six()[2..]
-  expect names_on(election().ballot_at(start)) == ["C", "A", "B"]
+  run(() => [ballot_handler("sites").at(6, 0)])
+  expect timed_orders("sites") == [("ABC", start), ("BCA", start)] + at_six()[2..]
+  expect just_mayor().ballot_at(start).contests[0].lines == ["C", "A", "B"]
 }
 
 test "a start at or after the time catches up on today too" {
   start = local(each("11-01T06:00:00", "11-01T12:00:00"))
   set_clock(start)
-  run(() => [handler("sites").at(6, 0)])
-  expect Office.take_calls("sites")
-    == [("ABC", start), ("BCA", start), ("CAB", start)] + at_six()[3..]
+  run(() => [ballot_handler("sites").at(6, 0)])
+  expect timed_orders("sites") == [("ABC", start), ("BCA", start), ("CAB", start)] + at_six()[3..]
 }
 
 test "retries keep their delays past midnight" {
-  run(() => [handler("log", 6).at(23, 59)])
-  expect Office.take_calls("log")[..8]
+  run(() => [ballot_handler("log", 6).at(23, 59)])
+  expect timed_orders("log")[..8]
     == [0s, 1s, 3s, 7s, 15s, 31s].map(delay => (Text("ABC"), local("10-29T23:59:00") + delay))
       + [("ABC", local("10-30T00:00:03")), ("BCA", local("10-30T23:59:00"))]
 }
 
 test "a handler that's busy at its time runs as soon as it can" {
-  run(() => [handler("sites", first_run: 26h).at(6, 0)])
-  expect Office.take_calls("sites")
-    == at_six()[..1] + [("BCA", local("10-30T08:00:00"))] + at_six()[2..]
+  run(() => [
+    BallotHandler
+      .new("sites", cutover => if log_call("sites", cutover) == 1 { _ = tasks.sleep(26h) })
+      .at(6, 0),
+  ])
+
+  expect timed_orders("sites") == at_six()[..1] + [("BCA", local("10-30T08:00:00"))] + at_six()[2..]
 }
 
 fn stop_before_the_second_run() {
-  run_until(local("10-30T03:00:00"), () => [handler("sites").at(6, 0)])
-  expect Office.take_calls("sites") == at_six()[..1]
-  expect Office.saved()["sites"] == progress_of(election().cutovers[..1])
+  run_until(local("10-30T03:00:00"), () => [ballot_handler("sites").at(6, 0)])
+  expect timed_orders("sites") == at_six()[..1]
+  expect Office.saved()["sites"] == progress_of(just_mayor().cutovers[..1])
   set_clock(local("10-30T04:00:00"))
 }
 
 test "a run that a stop came before still waits for its time after a restart" {
   stop_before_the_second_run()
-  run(() => [handler("sites").at(6, 0)])
-  expect Office.take_calls("sites") == at_six()[1..]
+  run(() => [ballot_handler("sites").at(6, 0)])
+  expect timed_orders("sites") == at_six()[1..]
 }
 
 test "it runs at once if the time has been removed, or changed to one that has passed" {
   stop_before_the_second_run()
   is_removed = each(true, false)
-  run(() => [if is_removed { handler("sites") } else { handler("sites").at(2, 15) }])
-  expect Office.take_calls("sites")[0] == ("BCA", local("10-30T04:00:00"))
+  run(() => [if is_removed { ballot_handler("sites") } else { ballot_handler("sites").at(2, 15) }])
+  expect timed_orders("sites")[0] == ("BCA", local("10-30T04:00:00"))
 }
 
 test "a time can be added after today's run, which isn't refused or repeated" {
-  run_until(local("10-30T03:00:00"), () => [handler("sites")])
-  expect Office.take_calls("sites") == at_midnight()[..2]
+  run_until(local("10-30T03:00:00"), () => [ballot_handler("sites")])
+  expect timed_orders("sites") == at_midnight()[..2]
 
-  run(() => [handler("sites").at(6, 0)])
-  expect Office.take_calls("sites") == at_six()[2..]
+  run(() => [ballot_handler("sites").at(6, 0)])
+  expect timed_orders("sites") == at_six()[2..]
 }
 
 test "progress that's ahead of the clock is refused with the same day, whatever the time" {
-  run_until(local("10-30T03:00:00"), () => [handler("sites")])
+  run_until(local("10-30T03:00:00"), () => [ballot_handler("sites")])
   set_clock(local("10-29T12:00:00"))
   hour = each(6, 18)
-  expect run(() => [handler("sites").at(hour, 0)]) fails RefusedBallotProgress {
+  expect run(() => [ballot_handler("sites").at(hour, 0)]) fails RefusedBallotProgress {
     handler: "sites",
     run_again_from: day("2026-10-29"),
     reason: :ahead_of_clock,
@@ -188,21 +133,21 @@ test "progress that's ahead of the clock is refused with the same day, whatever 
 test "a retry waits for the time again if the clock is set back" {
   six = local("10-29T06:00:00")
   Clock.jump_after(six + 500ms - Clock.now(), -1h - 500ms)
-  run(() => [handler("sites", 1).at(6, 0)])
-  expect Office.take_calls("sites") == [("ABC", six)] + at_six()
+  run(() => [ballot_handler("sites", 1).at(6, 0)])
+  expect timed_orders("sites") == [("ABC", six)] + at_six()
 }
 
 test "after the clock jumps past the time, the run is at most a minute late" {
   set_clock(local("10-29T01:00:00"))
   Clock.jump_after(90s, 6h)
   jumped_to = Clock.now() + 90s + 6h
-  run(() => [handler("sites").at(6, 0)])
-  expect jumped_to <= Office.take_calls("sites")[0].1 <= jumped_to + 1m
+  run(() => [ballot_handler("sites").at(6, 0)])
+  expect jumped_to <= timed_orders("sites")[0].1 <= jumped_to + 1m
 }
 
 test "00:00 is the same as no time" {
-  run(() => [handler("sites").at(0, 0)])
-  expect Office.take_calls("sites") == at_midnight()
+  run(() => [ballot_handler("sites").at(0, 0)])
+  expect timed_orders("sites") == at_midnight()
 }
 
 test "no handler runs if one is given a time that doesn't exist" {
@@ -210,18 +155,18 @@ test "no handler runs if one is given a time that doesn't exist" {
   (hour, minute) = each((24, 0), (6, 60), (-1, 0), (6, -1))
   sim.allow_panics(1)
   expect tasks.isolated(() => run(() => [
-    handler("preview"),
-    handler("sites").at(hour, minute),
+    ballot_handler("preview"),
+    ballot_handler("sites").at(hour, minute),
   ])) fails tasks.StopReport(_)
 
-  expect Office.take_calls(each("preview", "sites")).is_empty()
+  expect timed_orders(each("preview", "sites")).is_empty()
 }
 
 test "a time that the clocks skip still gets its run, when they jump" {
   set_clock(moment("2026-03-01T00:00:00Z"))
   abc("America/Chicago", "2026-03-07", "2026-03-09")
-    .run_handlers(() => [for_one_contest("backup").at(2, 30)], _ => {})
-  expect Office.take_calls("backup") == [
+    .run_handlers(() => [handler("backup").at(2, 30)], _ => {})
+  expect timed_orders("backup") == [
     ("ABC", moment("2026-03-07T02:30:00-06:00")),
     ("BCA", moment("2026-03-08T03:00:00-05:00")),
     ("CAB", moment("2026-03-09T02:30:00-05:00")),
@@ -229,17 +174,16 @@ test "a time that the clocks skip still gets its run, when they jump" {
 }
 
 test "a time that the clocks show twice gets one run, at the first" {
-  run(() => [handler("backup").at(1, 30)])
-  expect Office.take_calls("backup")[2..]
+  run(() => [ballot_handler("backup").at(1, 30)])
+  expect timed_orders("backup")[2..]
     == [("CAB", local("11-01T01:30:00")), ("ABC", local("11-02T01:30:00"))]
 }
 
 test "a start or a retry in the repeated hour doesn't wait for the second" {
-  run_until(local("10-31T00:00:00"), () => [handler("backup").at(1, 30)])
-  _ = Office.take_calls("backup")
+  run_until(local("10-31T00:00:00"), () => [ballot_handler("backup").at(1, 30)])
 
   start = moment("2026-11-01T01:10:00-06:00")
   set_clock(start)
-  run(() => [handler("backup", 1).at(1, 30)])
-  expect Office.take_calls("backup")[..2] == [("CAB", start), ("CAB", start + 1s)]
+  run(() => [ballot_handler("backup", 1).at(1, 30)])
+  expect timed_orders("backup")[..2] == [("CAB", start), ("CAB", start + 1s)]
 }
