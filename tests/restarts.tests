@@ -2,88 +2,21 @@
 
 import clock { FakeClock }
 import io
-import rotation {
-  Calendar, Cutover, Handler, Progress, RefusedProgress, RepeatedHandler, Rotation, Run, Stopped,
-}
+import rotation { BallotCutover, Calendar, Cutover, RefusedProgress, RepeatedHandler, Rotation }
 import system { FakeDisk }
-import tasks
 import time { Date }
-import ../samples { abc, moment, zone_named }
-
-// What outlives a restart: the progress that was saved, and a record of the calls and the reports.
-shared port Office = Records { call, note, save, saved, cut_back, take_calls, take_reports }
-
-type Records { calls: List<Text> = [], reports: Int = 0, progress: Map<Text, Progress> = Map() }
-
-fn Records.call(edit self, call: Str) { @calls.push(call) }
-
-fn Records.note(edit self, run: Run) {
-  @reports += 1
-  if run.outcome is :succeeded { @save(run.handler, run.progress) }
-}
-
-fn Records.save(edit self, handler: Str, progress: Progress) { @progress[handler] = progress }
-
-fn Records.saved(self) -> Map<Text, Progress> { @progress }
-
-fn Records.cut_back(edit self, handler: Str, day: Date) { @progress[handler].cut_back_before(day) }
-
-fn Records.take_calls(edit self) -> List<Text> { replace(edit @calls, []) }
-
-fn Records.take_reports(edit self) -> Int { replace(edit @reports, 0) }
+import ../samples { abc, local, moment, zone_named }
+import ./office { AnyCutover, Office, Records }
+import ./starts { describe, refusal, run_through, start, try_start }
 
 with Office = Records {}, Clock = FakeClock.new()
 
 fn october(day: Int) -> Date { Date { year: 2026, month: 10, day } }
 
-// A local time in October 2026, such as "21T06:00:00".
-fn local(time: Str) -> Moment { moment("2026-10-{time}-05:00") }
-
-fn election(closed: [Int] = [], base_order: List<Text> = ["A", "B", "C"]) -> Rotation {
+// From October 19 to 23, 2026, when the clocks don't change.
+fn work_week(closed: [Int] = [], base_order: List<Text> = ["A", "B", "C"]) -> Rotation {
   calendar = Calendar { first: october(19), last: october(23), closed: closed.map(october) }
   Rotation.new(base_order, calendar, zone_named("America/Chicago"))
-}
-
-fn ballot(cutover: Cutover) -> Text {
-  "{cutover.date.day} #{cutover.open_day} {cutover.order.join("")}"
-}
-
-fn publisher(name: Str) -> Handler {
-  Handler.new(name, cutover => {
-    now = zone_named("America/Chicago").format("%d %H:%M", Clock.now())
-    Office.call("{now} {name} {ballot(cutover)}")
-  })
-}
-
-// Runs the handlers from `now` for up to `time`, and returns their calls.
-fn start(
-  rotation: Rotation,
-  now: Moment,
-  time: Duration = forever,
-  names: [Str] = ["preview"],
-) -> List<Text> {
-  Clock.ms += (now - Clock.now()).ms()
-  tasks.limit_waits(
-    time,
-    () => rotation.run_handlers(() => names.map(publisher), Office.note, Office.saved()),
-  ) catch Stopped {} {}
-
-  _ = Office.take_reports()
-  Office.take_calls()
-}
-
-fn run_through(day: Int, rotation: Rotation = election(), names: [Str] = ["preview"]) {
-  _ = start(rotation, local("{day}T00:00:00"), 1h, names)
-}
-
-// Returns the refusal, which has to come before any wait, call or report.
-fn refusal(rotation: Rotation, now: Moment, names: [Str] = ["preview"]) -> RefusedProgress {
-  calls = start(rotation, now, forever, names) catch RefusedProgress(refused) {
-    expect Office.take_calls().is_empty() and Office.take_reports() == 0 and Clock.now() == now
-    return refused
-  }
-
-  panic("the start was accepted, and made the calls {calls}")
 }
 
 fn differs(day: Int, handler: Str = "preview") -> RefusedProgress {
@@ -97,44 +30,46 @@ fn ahead(day: Int) -> RefusedProgress {
 fn both(day: Int) -> RefusedProgress { RefusedProgress { ..differs(day), reason: :both } }
 
 test "closing a day before one that's been published is refused, until that's cut back" {
-  run_through(21)
-  expect refusal(election([20]), local("21T06:00:00"), ["new", "preview"]) == differs(21)
+  run_through("10-21", work_week())
+  expect refusal(work_week([20]), local("10-21T06:00:00")) == differs(21)
 
   Office.cut_back("preview", october(21))
-  expect start(election([20]), local("21T06:00:00"), 1h) == ["21 06:00 preview 21 #2 BCA"]
-  expect start(election([20]), local("21T07:00:00"))
-    == ["22 00:00 preview 22 #3 CAB", "23 00:00 preview 23 #4 ABC"]
+  expect start(work_week([20]), local("10-21T06:00:00"), 1h)
+    == ["10-21 06:00:00 for 21 #2 Mayor: B C A"]
+  expect start(work_week([20]), local("10-21T07:00:00"))
+    == ["10-22 00:00:00 for 22 #3 Mayor: C A B", "10-23 00:00:00 for 23 #4 Mayor: A B C"]
 }
 
 test "reopening a past day or changing the base order is refused" {
-  run_through(21, election([20]))
-  expect refusal(election(), local("21T12:00:00")) == differs(20)
-  expect refusal(election([20], ["A", "C", "B"]), local("21T12:00:00")) == differs(19)
+  run_through("10-21", work_week([20]))
+  expect refusal(work_week(), local("10-21T12:00:00")) == differs(20)
+  expect refusal(work_week([20], ["A", "C", "B"]), local("10-21T12:00:00")) == differs(19)
 }
 
 test "a day that never ran is refused, though the latest ballot is right" {
-  run_through(22, election([20]))
-  expect refusal(election([21]), local("22T12:00:00")) == differs(20)
+  run_through("10-22", work_week([20]))
+  expect refusal(work_week([21]), local("10-22T12:00:00")) == differs(20)
 }
 
 test "a new number is refused, though the date and the order are the same" {
-  run_through(22)
-  expect refusal(election([19, 20, 21]), local("22T12:00:00")) == differs(22)
+  run_through("10-22", work_week())
+  expect refusal(work_week([19, 20, 21]), local("10-22T12:00:00")) == differs(22)
 }
 
 test "closing the latest days after their runs is accepted" {
-  run_through(21)
-  expect start(election([20, 21]), local("21T20:00:00"))
-    == ["22 00:00 preview 22 #2 BCA", "23 00:00 preview 23 #3 CAB"]
-  expect start(election([20, 21]), local("23T12:00:00")).is_empty()
+  run_through("10-21", work_week())
+  expect start(work_week([20, 21]), local("10-21T20:00:00"))
+    == ["10-22 00:00:00 for 22 #2 Mayor: B C A", "10-23 00:00:00 for 23 #3 Mayor: C A B"]
+  expect start(work_week([20, 21]), local("10-23T12:00:00")).is_empty()
 
   // It did succeed for those two, so if they're reopened, only the days after them are wrong.
-  expect refusal(election(), local("23T12:00:00")) == differs(22)
+  expect refusal(work_week(), local("10-23T12:00:00")) == differs(22)
 }
 
 test "closing a day after the latest saved one is accepted" {
-  run_through(21)
-  expect start(election([22]), local("21T20:00:00")) == ["23 00:00 preview 23 #4 ABC"]
+  run_through("10-21", work_week())
+  expect start(work_week([22]), local("10-21T20:00:00"))
+    == ["10-23 00:00:00 for 23 #4 Mayor: A B C"]
 }
 
 test "an earlier election's progress skips nothing, and doesn't spoil what's saved after it" {
@@ -145,39 +80,42 @@ test "an earlier election's progress skips nothing, and doesn't spoil what's sav
 
   earlier = Rotation.new(["X", "Y"], calendar, zone_named("America/Chicago"))
   expect start(earlier, moment("2024-11-05T00:00:00Z")).size == 5
-  expect start(election(), local("12T09:00:00"), 24h * 9)
-    == ["19 00:00 preview 19 #1 ABC", "20 00:00 preview 20 #2 BCA", "21 00:00 preview 21 #3 CAB"]
+  expect start(work_week(), local("10-12T09:00:00"), 24h * 9) == [
+    "10-19 00:00:00 for 19 #1 Mayor: A B C",
+    "10-20 00:00:00 for 20 #2 Mayor: B C A",
+    "10-21 00:00:00 for 21 #3 Mayor: C A B",
+  ]
 
-  expect start(election(), local("21T12:00:00"))
-    == ["22 00:00 preview 22 #4 ABC", "23 00:00 preview 23 #5 BCA"]
+  expect start(work_week(), local("10-21T12:00:00"))
+    == ["10-22 00:00:00 for 22 #4 Mayor: A B C", "10-23 00:00:00 for 23 #5 Mayor: B C A"]
 }
 
 test "the first wrong handler in the list is named, and other names' progress is ignored" {
-  run_through(21, election(), ["gone", "log"])
-  run_through(21, election([20]), ["sites"])
-  now = local("21T12:00:00")
-  expect refusal(election([19]), now, ["new", "sites", "log"]) == differs(20, "sites")
-  expect refusal(election([20]), now, ["sites", "log"]) == differs(21, "log")
-  expect refusal(election([20]), now, ["log", "gone"]) == differs(21, "log")
-  expect start(election([20]), now, 1h, ["sites"]).is_empty()
+  run_through("10-21", work_week(), ["gone", "log"])
+  run_through("10-21", work_week([20]), ["sites"])
+  now = local("10-21T12:00:00")
+  expect refusal(work_week([19]), now, ["new", "sites", "log"]) == differs(20, "sites")
+  expect refusal(work_week([20]), now, ["sites", "log"]) == differs(21, "log")
+  expect refusal(work_week([20]), now, ["log", "gone"]) == differs(21, "log")
+  expect start(work_week([20]), now, 1h, ["sites"]).is_empty()
 }
 
 test "a repeated name is refused before any progress is" {
-  run_through(21)
-  expect start(election([20]), local("21T12:00:00"), 1h, [
+  run_through("10-21", work_week())
+  expect start(work_week([20]), local("10-21T12:00:00"), 1h, [
     "preview", "log", "log",
   ]) fails RepeatedHandler { name: "log" }
 }
 
 test "progress goes through a file, whatever the candidates' names hold"
     with Fs, Disk, FileInfo, FileControl = FakeDisk.new() {
-  rotation = election([], ["Smith, Jr.", `"Bo" Núñez`, "Line\nBreak"])
-  run_through(21, rotation)
+  rotation = work_week([], ["Smith, Jr.", `"Bo" Núñez`, "Line\nBreak"])
+  run_through("10-21", rotation)
   io.save("preview", "{Office.saved()["preview"]}")
 
-  Office.save("preview", Progress.parse(io.read("preview")) else panic("it was just saved"))
-  expect start(rotation, local("21T12:00:00")).map(call => call.first_bytes(22))
-    == ["22 00:00 preview 22 #4", "23 00:00 preview 23 #5"]
+  Office.save("preview", io.read_text("preview"))
+  expect start(rotation, local("10-21T12:00:00")).map(call => call.first_bytes(24))
+    == ["10-22 00:00:00 for 22 #4", "10-23 00:00:00 for 23 #5"]
 }
 
 // Up to four of the five days are closed, so there's always an open one.
@@ -188,52 +126,55 @@ type HalfDays = Int where 0 <= it <= 14
 data Schedule { closed: Closures, is_reordered: Bool }
 
 fn Schedule.rotation(self) -> Rotation {
-  election(@closed, if @is_reordered { ["A", "C", "B"] } else { ["A", "B", "C"] })
+  work_week(@closed, if @is_reordered { ["A", "C", "B"] } else { ["A", "B", "C"] })
 }
 
 // From the start of the 18th to the start of the 25th.
-fn clock_at(half_days: HalfDays) -> Moment { local("18T00:00:00") + 12h * half_days }
+fn clock_at(half_days: HalfDays) -> Moment { local("10-18T00:00:00") + 12h * half_days }
 
 test "however the schedule changes, a start that's accepted leaves no ballot unpublished" (
   starts: List<(HalfDays, Schedule)>,
 ) {
-  var published = List<Text>()
+  var published = List<BallotCutover>()
   for (time, schedule) in starts.sorted_by(each => each.0) {
     rotation = schedule.rotation()
-    calls = start(rotation, clock_at(time), 1h) catch RefusedProgress(_) { continue }
-    published.append(calls)
+    if try_start(rotation, clock_at(time), 1h) is none { continue }
+    published.append(Office.calls("preview").map(call => call.cutover))
     for cutover in rotation.cutovers.filter(cutover => cutover.at <= clock_at(time)) {
-      expect published.any(call => call.ends_with(ballot(cutover)))
+      expect published.has(cutover.as_ballot())
     }
   }
 }
 
 test "progress from a rehearsal with the clock set ahead is refused" {
-  run_through(23)
-  expect refusal(election(), local("12T09:00:00")) == ahead(19)
-  expect refusal(election(), local("21T09:00:00")) == ahead(21)
+  run_through("10-23", work_week())
+  expect refusal(work_week(), local("10-12T09:00:00")) == ahead(19)
+  expect refusal(work_week(), local("10-21T09:00:00")) == ahead(21)
 
   Office.cut_back("preview", october(21))
-  expect start(election(), local("21T09:00:00"))
-    == ["21 09:00 preview 21 #3 CAB", "22 00:00 preview 22 #4 ABC", "23 00:00 preview 23 #5 BCA"]
+  expect start(work_week(), local("10-21T09:00:00")) == [
+    "10-21 09:00:00 for 21 #3 Mayor: C A B",
+    "10-22 00:00:00 for 22 #4 Mayor: A B C",
+    "10-23 00:00:00 for 23 #5 Mayor: B C A",
+  ]
 }
 
 test "progress that's wrong in both ways is refused with the earlier day" {
-  run_through(23)
-  expect refusal(election([20]), local("22T09:00:00")) == both(21)
-  expect refusal(election([22]), local("20T09:00:00")) == both(20)
+  run_through("10-23", work_week())
+  expect refusal(work_week([20]), local("10-22T09:00:00")) == both(21)
+  expect refusal(work_week([22]), local("10-20T09:00:00")) == both(20)
 }
 
 test "a saved day has begun at its midnight, and not before" {
-  run_through(21)
-  expect refusal(election(), local("20T23:59:59.999")) == ahead(20)
-  expect start(election(), local("21T00:00:00"))[0] == "22 00:00 preview 22 #4 ABC"
+  run_through("10-21", work_week())
+  expect refusal(work_week(), local("10-20T23:59:59.999")) == ahead(20)
+  expect start(work_week(), local("10-21T00:00:00"))[0] == "10-22 00:00:00 for 22 #4 Mayor: A B C"
 }
 
 test "a saved day that's now closed has to have begun too" {
-  run_through(23)
-  expect refusal(election([22, 23]), local("22T23:59:59.999")) == ahead(21)
-  expect start(election([22, 23]), local("23T00:00:00")).is_empty()
+  run_through("10-23", work_week())
+  expect refusal(work_week([22, 23]), local("10-22T23:59:59.999")) == ahead(21)
+  expect start(work_week([22, 23]), local("10-23T00:00:00")).is_empty()
 }
 
 test "a saved day stays begun when the clocks fall back into yesterday" {
@@ -247,9 +188,12 @@ test "a saved day stays begun when the clocks fall back into yesterday" {
 }
 
 test "progress that ends before the first open day is accepted, even ahead of the clock" {
-  run_through(20)
-  expect start(election([19, 20]), local("12T09:00:00"))
-    == ["21 00:00 preview 21 #1 ABC", "22 00:00 preview 22 #2 BCA", "23 00:00 preview 23 #3 CAB"]
+  run_through("10-20", work_week())
+  expect start(work_week([19, 20]), local("10-12T09:00:00")) == [
+    "10-21 00:00:00 for 21 #1 Mayor: A B C",
+    "10-22 00:00:00 for 22 #2 Mayor: B C A",
+    "10-23 00:00:00 for 23 #3 Mayor: C A B",
+  ]
 }
 
 test "a refusal's text gives the handler, the day and the reason" {
@@ -264,14 +208,12 @@ test "whatever the clock has done, a start that's accepted runs at each midnight
   time: HalfDays,
   schedule: Schedule,
 ) {
-  for (then, planned) in earlier_starts {
-    _ = start(planned.rotation(), clock_at(then), 1h) catch RefusedProgress(_) { continue }
-  }
+  for (then, planned) in earlier_starts { _ = try_start(planned.rotation(), clock_at(then), 1h) }
 
   rotation = schedule.rotation()
-  calls = start(rotation, clock_at(time)) catch RefusedProgress(_) { return }
+  calls = try_start(rotation, clock_at(time)) else return
   for cutover in rotation.cutovers_after(clock_at(time)) {
-    expect calls.has("{cutover.date.day} 00:00 preview {ballot(cutover)}")
+    expect calls.has(describe(cutover, cutover.at))
   }
 }
 
@@ -280,7 +222,7 @@ fn expected_refusal(ran: [Cutover], cutovers: [Cutover], now: Moment) -> Refused
   latest_day = try ran.map(cutover => cutover.date.day).max()
   if latest_day < cutovers[0].date.day { return none }
 
-  today = 18 + (now - local("18T00:00:00")).seconds() / 86_400
+  today = 18 + (now - local("10-18T00:00:00")).seconds() / 86_400
   days = cutovers.map(cutover => cutover.date.day)
   missed = cutovers.filter(cutover => not ran.has(cutover)).map(cutover => cutover.date.day)
   first_missed = missed.filter(day => day <= latest_day).min()
@@ -310,9 +252,8 @@ test "any restarts are refused and run just as a plain list says" (restarts: Lis
       owed = rotation.cutovers.filter(cutover => cutover.date >= refused.run_again_from)
     }
 
-    hour = rotation.zone.format("%d %H:%M", now)
     due = owed.filter(cutover => cutover.at <= now)
-    expect start(rotation, now, 1h) == due.map(cutover => "{hour} preview {ballot(cutover)}")
+    expect start(rotation, now, 1h) == due.map(cutover => describe(cutover, now))
     ran.extend(due)
 
     // The same schedule is accepted again, and nothing is repeated.
