@@ -3,13 +3,14 @@
 
 import clock { FakeClock }
 import rotation {
-  BallotCutover, BallotHandler, BallotRotation, BallotRun, Calendar, Contest, Cutover, Handler,
-  Outcome, Progress, RefusedProgress, Rotation, Run,
+  BallotCutover, BallotHandler, BallotRotation, Calendar, Contest, Handler, Outcome, Progress,
+  RefusedProgress, Rotation,
 }
 import tasks
 import time { Hour, MinuteOrSecond, TimeOfDay }
 import zone { LocalTime, Zone }
 import ../samples { council, day, measure, moment, progress_of, zone_named }
+import ./office { AnyCutover, AnyRun, Down, Office, Records, log_call }
 
 type OpenDay = Int where 0 <= it <= 45
 type Failures = Int where 0 <= it <= 100_000
@@ -29,39 +30,33 @@ data Plan {
 
 // The calls that one handler's action got, and the runs that were reported under its name. Times
 // are in seconds, since the simulator's clock gains a millisecond every few thousand task switches.
-// Only the last day's progress is kept, since copying it for each day of ten years would be slow.
 data History {
-  calls: List<(Cutover, Int)> = [],
-  runs: List<(Cutover, Int, Outcome)> = [],
-  progress: Progress? = none,
+  calls: List<(BallotCutover, Int)> = [],
+  runs: List<(BallotCutover, Int, Outcome)> = [],
 }
 
-shared port Office = Logbook { call, note, history }
-
-type Logbook { histories: Map<Text, History> = Map(), tries: Map<(Text, Int), Int> = Map() }
-
-// Returns how many times this handler has been called for this cutover, counting this call.
-fn Logbook.call(edit self, name: Str, cutover: Cutover, at: Moment) -> Int {
-  @histories.get_or_insert(name, History {}).calls.push((cutover, at.seconds()))
-  edit tries = @tries.get_or_insert((name, cutover.open_day), 0)
-  tries += 1
-  tries
+fn history_of(name: Str) -> History {
+  History {
+    calls: Office.calls(name).map(call => (call.cutover, call.at.seconds())),
+    runs: Office.runs(name).map(run => (run.cutover, run.attempt, run.outcome)),
+  }
 }
 
-fn Logbook.note(edit self, run: Run, last_day: Int) {
-  edit history = @histories.get_or_insert(run.handler, History {})
-  history.runs.push((run.cutover, run.attempt, run.outcome))
-  if run.cutover.open_day == last_day { history.progress = run.progress }
+// Unlike the office's `record`, this keeps only the last day's progress, since copying it for each
+// day of ten years would be slow.
+fn record_briefly(given: any AnyRun, last_day: Int) {
+  var run = given.as_ballot_run()
+  progress = replace(edit run.progress, Progress.new())
+  if run.cutover.open_day == last_day { Office.save(run.handler, "{progress}") }
+  Office.add_run(run)
 }
-
-fn Logbook.history(self, name: Str) -> History { @histories.get(name) else History {} }
 
 const eve = moment("2027-10-03T12:00:00-05:00")
 
-with Office = Logbook {}, Clock = FakeClock { ms: eve.ms() }
+with Office = Records {}, Clock = FakeClock { ms: eve.ms() }
 
-// It has 45 open days, and the clocks fall back on the 33rd.
-fn election() -> Rotation {
+// The clocks fall back on the 33rd of its 45 open days.
+fn forty_five_days() -> Rotation {
   calendar = Calendar {
     first: day("2027-10-04"),
     last: day("2027-11-20"),
@@ -71,25 +66,20 @@ fn election() -> Rotation {
   Rotation.new(List.filled_by(12, n => "Candidate {n}"), calendar, zone_named("America/Chicago"))
 }
 
-data Down {}
-
-Down is Shown {
-  fn text(self) -> Text { "down" }
-}
-
-fn follow(plan: Plan, name: Str, cutover: Cutover) {
-  tries = Office.call(name, cutover, Clock.now())
+fn follow(plan: Plan, name: Str, cutover: BallotCutover) {
+  _ = log_call(name, cutover)
+  tries = Office.tries(name, cutover.open_day)
   if cutover.open_day == plan.slow_day { _ = tasks.sleep(1h * plan.hours) }
   if cutover.open_day == plan.bad_day and tries <= plan.failures { fail Down {} }
 }
 
 fn handler_for(name: Str, plan: Plan) -> Handler {
-  handler = Handler.new(name, cutover => follow(plan, name, cutover))
+  handler = Handler.new(name, cutover => follow(plan, name, cutover.as_ballot()))
   if plan.time is some((hour, minute)) { handler.at(hour, minute) } else { handler }
 }
 
 // When the clocks first show the plan's time on the cutover's day.
-fn planned_start(plan: Plan, cutover: Cutover, zone: Zone) -> Moment {
+fn planned_start(plan: Plan, cutover: BallotCutover, zone: Zone) -> Moment {
   (hour, minute) = plan.time else return cutover.at
   wall = LocalTime { date: cutover.date, time: TimeOfDay { hour, minute, second: 0, ms: 0 } }
   match zone.to_moment(wall) {
@@ -101,7 +91,7 @@ fn planned_start(plan: Plan, cutover: Cutover, zone: Zone) -> Moment {
 const first_delays: List<Duration> = [1s, 2s, 4s, 8s, 16s, 32s]
 
 // What should happen to one handler. That doesn't depend on the others.
-fn timetable(plan: Plan, cutovers: [Cutover], zone: Zone, start: Moment) -> History {
+fn timetable(plan: Plan, cutovers: [BallotCutover], zone: Zone, start: Moment) -> History {
   var history = History {}, now = start
   for cutover in cutovers[plan.saved_day..] {
     now = max(now, planned_start(plan, cutover, zone))
@@ -109,20 +99,27 @@ fn timetable(plan: Plan, cutovers: [Cutover], zone: Zone, start: Moment) -> Hist
     for attempt in 1..=failures + 1 {
       history.calls.push((cutover, now.seconds()))
       if cutover.open_day == plan.slow_day { now += 1h * plan.hours }
-      outcome: Outcome = if attempt <= failures { :failed("down") } else { :succeeded }
+      outcome: Outcome = if attempt <= failures { :failed("the site is down") } else { :succeeded }
       history.runs.push((cutover, attempt, outcome))
       if attempt <= failures { now += first_delays.get(attempt - 1) else 1m }
     }
   }
 
-  if plan.saved_day < cutovers.size { history.progress = progress_of(cutovers) }
   history
+}
+
+// A handler that owed any run ends by reporting the whole schedule as its progress.
+fn expect_final_progress(names: [Text], plans: [Plan], days: Int, finished: Progress) {
+  reported = Office.saved()
+  for n, plan in plans {
+    expect reported.get(names[n]) == if plan.saved_day < days { finished } else { none }
+  }
 }
 
 fn run_plans(rotation: Rotation, names: [Text], plans: [Plan], saved: Map<Text, Progress>) {
   rotation.run_handlers(
     () => List.filled_by(plans.size, n => handler_for(names[n], plans[n])),
-    run => Office.note(run, rotation.cutovers.size),
+    run => record_briefly(run, rotation.cutovers.size),
     saved,
   )
 }
@@ -150,16 +147,19 @@ fn expect_timetable(rotation: Rotation, take plans: List<Plan>) {
 
   expect run_plans(rotation, names, plans, saved) succeeds
 
+  cutovers = rotation.cutovers.map(cutover => cutover.as_ballot())
   for n, plan in plans {
-    expect Office.history(names[n]) == timetable(plan, rotation.cutovers, rotation.zone, start)
+    expect history_of(names[n]) == timetable(plan, cutovers, rotation.zone, start)
   }
+
+  expect_final_progress(names, plans, cutovers.size, progress_of(rotation.cutovers))
 }
 
 test "a dozen handlers each keep to their own timetable for 45 days" {
-  expect election().cutovers.size == 45
-  Clock.ms = election().cutovers[3].at.ms()
+  expect forty_five_days().cutovers.size == 45
+  Clock.ms = forty_five_days().cutovers[3].at.ms()
   expect_timetable(
-    election(),
+    forty_five_days(),
     List.filled_by(12, n => Plan {
       saved_day: n % 5,
       bad_day: 45 - 3 * n,
@@ -171,9 +171,9 @@ test "a dozen handlers each keep to their own timetable for 45 days" {
 }
 
 test "so does a handler for each hour of the day, beside one that has no time" {
-  Clock.ms = (election().cutovers[30].at + 12h).ms()
+  Clock.ms = (forty_five_days().cutovers[30].at + 12h).ms()
   expect_timetable(
-    election(),
+    forty_five_days(),
     [Plan {}] + List.filled_by(24, n => Plan {
       saved_day: 28 + n % 4,
       bad_day: 32 + n % 3,
@@ -186,9 +186,9 @@ test "so does a handler for each hour of the day, beside one that has no time" {
 }
 
 test "a thousand handlers run on time while a thousand before them are stuck" {
-  Clock.ms = election().cutovers[43].at.ms()
+  Clock.ms = forty_five_days().cutovers[43].at.ms()
   stuck = List.filled(1_000, Plan { saved_day: 43, slow_day: 44, hours: 30 })
-  expect_timetable(election(), stuck + List.filled(1_000, Plan { saved_day: 43 }))
+  expect_timetable(forty_five_days(), stuck + List.filled(1_000, Plan { saved_day: 43 }))
 }
 
 test "a calendar of ten years has no day that's skipped" {
@@ -199,18 +199,18 @@ test "a calendar of ten years has no day that's skipped" {
 
 test "retries outlast an outage that's longer than the election" {
   set_time_limit(120s)
-  expect_timetable(election(), [Plan { bad_day: 1, failures: 100_000 }])
+  expect_timetable(forty_five_days(), [Plan { bad_day: 1, failures: 100_000 }])
   expect Clock.now() > eve + 24h * 69
 }
 
 test "a run can take longer than the election" {
-  expect_timetable(election(), [Plan { slow_day: 1, hours: 2_000 }])
+  expect_timetable(forty_five_days(), [Plan { slow_day: 1, hours: 2_000 }])
 }
 
 test "with no handlers, or none that owes a run, it returns at once" {
-  last_midnight = election().cutovers[44].at
+  last_midnight = forty_five_days().cutovers[44].at
   Clock.ms = last_midnight.ms()
-  expect_timetable(election(), List.filled(each(0, 5), Plan { saved_day: 45 }))
+  expect_timetable(forty_five_days(), List.filled(each(0, 5), Plan { saved_day: 45 }))
   expect Clock.now() == last_midnight
 }
 
@@ -224,17 +224,11 @@ test "any handlers keep to their timetables, however late they start" (
   days_late: DaysLate,
 ) {
   Clock.ms = (eve + 24h * days_late).ms()
-  expect_timetable(election(), plans)
-}
-
-// Gives all of a ballot's lines as one order, so that the same timetable applies.
-fn flattened(cutover: BallotCutover) -> Cutover {
-  order = cutover.ballot.contests.flat_map(contest => contest.lines)
-  Cutover { open_day: cutover.open_day, date: cutover.date, at: cutover.at, order }
+  expect_timetable(forty_five_days(), plans)
 }
 
 fn ballot_handler_for(name: Str, plan: Plan) -> BallotHandler {
-  handler = BallotHandler.new(name, cutover => follow(plan, name, flattened(cutover)))
+  handler = BallotHandler.new(name, cutover => follow(plan, name, cutover))
   if plan.time is some((hour, minute)) { handler.at(hour, minute) } else { handler }
 }
 
@@ -243,7 +237,7 @@ test "a whole ballot's handlers keep to the same timetables" (
   days_late: DaysLate,
 ) {
   Clock.ms = (eve + 24h * days_late).ms()
-  one = election()
+  one = forty_five_days()
   contests: List<Contest> = [
     Contest { title: "Mayor", base_order: one.base_order },
     council(),
@@ -254,23 +248,21 @@ test "a whole ballot's handlers keep to the same timetables" (
   start = Clock.now()
   begun = rotation.cutovers.count(cutover => cutover.at <= start)
   in_the_past = plans.map(plan => Plan { ..plan, saved_day: min(plan.saved_day, begun) })
+  names = List.filled_by(plans.size, n => "handler {n}")
   var saved = Map<Text, Progress>()
   for n, plan in in_the_past {
-    saved["{n}"] = progress_of(rotation.cutovers[..plan.saved_day])
+    saved[names[n]] = progress_of(rotation.cutovers[..plan.saved_day])
   }
 
   rotation.run_handlers(
-    () => List.filled_by(plans.size, n => ballot_handler_for("{n}", plans[n])),
-    run => {
-      BallotRun { handler, cutover, attempt, outcome, progress } = run
-      Office.note(Run { handler, cutover: flattened(cutover), attempt, outcome, progress }, 45)
-    },
+    () => List.filled_by(plans.size, n => ballot_handler_for(names[n], plans[n])),
+    run => record_briefly(run, 45),
     saved,
   )
 
   for n, plan in in_the_past {
-    var expected = timetable(plan, rotation.cutovers.map(flattened), rotation.zone, start)
-    expected.progress = expected.progress.map(_ => progress_of(rotation.cutovers))
-    expect Office.history("{n}") == expected
+    expect history_of(names[n]) == timetable(plan, rotation.cutovers, rotation.zone, start)
   }
+
+  expect_final_progress(names, in_the_past, 45, progress_of(rotation.cutovers))
 }
