@@ -1,4 +1,4 @@
-import ./samples { abc, day, mayor, progress_of, whole_ballot }
+import ./samples { abc, day, just_mayor, mayor, progress_of, whole_ballot }
 
 // The 19th, the 21st and the 22nd.
 fn cutovers() -> List<Cutover> {
@@ -57,6 +57,13 @@ test "a date, or a text that's cut off or added to, is refused" {
     expect Progress.parse(saved[..size]) is none
     expect Progress.parse(saved[size + 1..]) is none
   }
+}
+
+test "a line break after the text, or a space before it, counts as damage" {
+  progress = progress_of(just_mayor().cutovers[..2])
+  expect Progress.parse("{progress}") == progress
+  expect Progress.parse("{progress}\n") is none
+  expect Progress.parse(" {progress}") is none
 }
 
 test "a text with any byte changed or lost is refused" {

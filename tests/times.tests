@@ -1,10 +1,10 @@
 // Runs handlers that have a time of day.
 
 import clock { FakeClock }
-import rotation { BallotHandler, RefusedBallotProgress, Stopped }
+import rotation { BallotHandler, BallotRotation, Calendar, RefusedBallotProgress, Stopped }
 import sim
 import tasks
-import ../samples { abc, day, just_mayor, local, moment, one_contest, progress_of }
+import ../samples { abc, day, just_mayor, local, moment, one_contest, progress_of, zone_named }
 import ./office { Office, Records, ballot_handler, handler, log_call, record, timed_orders }
 
 with Office = Records {}, Clock = FakeClock { ms: local("10-12T12:00:00").ms() }
@@ -150,6 +150,17 @@ test "00:00 is the same as no time" {
   expect timed_orders("sites") == at_midnight()
 }
 
+test "a handler that's given two times runs once a day, at the second" {
+  set_clock(local("10-28T12:00:00"))
+  run(() => [ballot_handler("sites").at(6, 0).at(7, 30)])
+  expect timed_orders("sites") == [
+    ("ABC", local("10-29T07:30:00")),
+    ("BCA", local("10-30T07:30:00")),
+    ("CAB", local("11-01T07:30:00")),
+    ("ABC", local("11-02T07:30:00")),
+  ]
+}
+
 test "no handler runs if one is given a time that doesn't exist" {
   set_clock(local("11-03T00:00:00"))
   (hour, minute) = each((24, 0), (6, 60), (-1, 0), (6, -1))
@@ -171,6 +182,20 @@ test "a time that the clocks skip still gets its run, when they jump" {
     ("BCA", moment("2026-03-08T03:00:00-05:00")),
     ("CAB", moment("2026-03-09T02:30:00-05:00")),
   ]
+}
+
+// In Nuuk, the clocks jump from 23:00 on March 28 to midnight.
+test "a time that's skipped until midnight runs then, for the day that has just ended" {
+  calendar = Calendar { first: day("2026-03-28"), last: day("2026-03-29") }
+  nuuk = BallotRotation.new(just_mayor().contests, calendar, zone_named("America/Nuuk"))
+  set_clock(utc("03-27T12:00:00"))
+  nuuk.run_handlers(() => [ballot_handler("sites").at(23, 30)], record)
+
+  jump = utc("03-29T01:00:00")
+  expect timed_orders("sites") == [("ABC", jump), ("BCA", utc("03-30T00:30:00"))]
+  expect Office.calls("sites").map(call => call.cutover.date) == [calendar.first, calendar.last]
+  expect nuuk.ballot_at(jump - 1us).contests[0].lines == ["A", "B", "C"]
+  expect nuuk.ballot_at(jump).contests[0].lines == ["B", "C", "A"]
 }
 
 test "a time that the clocks show twice gets one run, at the first" {

@@ -1,7 +1,11 @@
 // A whole ballot's schedule, by examples and against each of its contests alone.
 
-import rotation { BallotProblem, BallotRotation, Calendar, Contest, Problem, Rotation }
-import ../samples { ballot_text, day, mayor, measure, moment, whole_ballot, zone_named }
+import rotation {
+  BallotProblem, BallotRotation, Calendar, Contest, ContestLines, Problem, Rotation,
+}
+import ../samples {
+  ballot_text, day, just_mayor, local, mayor, measure, moment, whole_ballot, zone_named,
+}
 
 test "each cutover has the whole ballot for its day" {
   rest = "Write-in Write-in; Measure 1: Yes No"
@@ -31,6 +35,12 @@ test day_in_force {
 test "a ballot with no rotating names still has every cutover" {
   expect whole_ballot([measure()]).cutovers.map(cutover => ballot_text(cutover.ballot))
     == List<Text>.filled(4, "Measure 1: Yes No")
+}
+
+test "a title may be empty, and names that differ only by a space are different" {
+  untitled = Contest { title: "", base_order: ["Chen", "Chen "] }
+  ballot = whole_ballot([untitled] + just_mayor().contests).ballot_at(local("10-30T12:00:00"))
+  expect ballot.only([""]).contests == [ContestLines { title: "", lines: ["Chen ", "Chen"] }]
 }
 
 fn in_samoa(contests: List<Contest>, first: Str, last: Str) -> BallotRotation {
