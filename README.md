@@ -50,7 +50,7 @@ fn main() {
 }
 ```
 
-That program saves nothing, so each start runs the handler from the first day again. [demo/main.stet](demo/main.stet) is a fuller one, which carries on where it left off. Build it with `stet build demo/main.stet -o tmp/demo`, and run `tmp/demo`. If you ran it when it had one contest, remove the folder rotation-demo first, or it refuses that progress.
+That program saves nothing, so each start runs the handler from the first day again. The program in [demo/](demo/) is a fuller one, which carries on where it left off. Build it with `stet build demo/main.stet -o tmp/demo`, and run `tmp/demo`. If you ran it when it had one contest, remove the folder rotation-demo first, or it refuses that progress.
 
 | Call | What it does |
 |-|-|

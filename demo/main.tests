@@ -1,9 +1,12 @@
 import clock { FakeClock }
-import rotation { Stopped }
+import io
+import rotation { Ballot, BallotCutover, BallotHandler, BallotRun, Progress, Stopped }
 import sim
 import system { FakeDisk, FakeLog, FakeStdout, FileOwner, OpenFile, Overwrite }
 import tasks
 import ../samples { abc, day, measure, moment, progress_of, whole_ballot, zone_named }
+import ./handlers { log_ballot }
+import ./saving { DamagedProgress }
 
 with Fs, Disk, FileInfo, FileControl = FakeDisk.new(), Log = FakeLog.new(), Saves = Tally {}
 
@@ -72,19 +75,34 @@ test "only a run that succeeded is saved as progress" {
 
   outcome: rotation.Outcome = each(:failed("down"), :panicked)
   record(BallotRun { handler: "log", cutover, attempt: 1, outcome, progress: Progress.new() })
-  expect load_progress().is_empty()
+  expect load_progress(office_handlers).is_empty()
 
   progress = progress_of([cutover])
   record(BallotRun { handler: "log", cutover, attempt: 2, outcome: :succeeded, progress })
-  expect load_progress().entry_list().map(entry => (entry.key, entry.value)) == [("log", progress)]
+  expect load_progress(office_handlers).entry_list().map(entry => (entry.key, entry.value))
+    == [("log", progress)]
 }
 
 test "a start carries on after the saved progress" {
   _ = output_of_main()
-  var progress = copy load_progress()["log"]
+  var progress = copy load_progress(office_handlers)["log"]
   progress.cut_back_before(Date { year: 2024, month: 11, day: 4 })
   io.save("rotation-demo/progress/log", "{progress}")
   expect output_of_main() == schedule + "Day 4, 2024-11-04: {day_4}\n"
+}
+
+fn with_a_third_handler() -> List<BallotHandler> {
+  office_handlers() + [BallotHandler.new("sites", cutover => Console.print("{cutover.date}"))]
+}
+
+test "a handler that's added to the list has its progress loaded, and repeats no day"
+    with Stdout, Console = FakeStdout.new() {
+  expect main() == 0
+  for _ in 0..2 {
+    new_election().run_handlers(with_a_third_handler, record, load_progress(with_a_third_handler))
+  }
+
+  expect Stdout.out.utf8_lossy() == schedule + log + "{dates.join("\n")}\n"
 }
 
 // Runs the demo with this as the log's progress, and none for the preview.
@@ -104,7 +122,7 @@ test "a saved date, or damaged progress, is refused before any handler runs" {
   good = io.read_text("rotation-demo/progress/log")
   damaged: Text = each("2024-11-04", "2024-11", "", good[..good.size / 2])
   expect_to_refuse(damaged, "the saved progress of log can't be read")
-  expect load_progress() fails DamagedProgress { handler: "log" }
+  expect load_progress(office_handlers) fails DamagedProgress { handler: "log" }
 }
 
 test "progress from another schedule is refused, with the day to run again from" {
@@ -121,7 +139,7 @@ test "progress from another ballot is refused, with the contests that differ" {
 test "a line that can't be written isn't saved as logged" {
   var full = FakeStdout { lost: true }
   _ = with Stdout, Console = edit full { tasks.limit_waits(10s, () => main()) }
-  expect load_progress().get("log") is none
+  expect load_progress(office_handlers).get("log") is none
 }
 
 test "a line that failed is written once there's room" with Stdout, Console = FakeStdout.new() {
@@ -135,7 +153,7 @@ test "a closed pipe ends the demo, with the line still owed"
   Stdout.write_unbuffered.answer_next(:failed(:closed))
   tasks.each_index(1, _ => { _ = main() })
   expect Stdout.out.utf8_lossy() == schedule
-  expect load_progress().get("log") is none
+  expect load_progress(office_handlers).get("log") is none
 }
 
 // How often each file has been saved, or that's been tried.
@@ -304,11 +322,14 @@ fn run_shielded(time: Duration) {
 test "a run that ends long after a stop is saved, and a restart carries on after it"
     with Clock = FakeClock { ms: noon.ms() } {
   stop_during(each(4s, 7s, 20s), 1s, each(Stop.all))
-  expect load_progress().get("log") == progress_of(whole_ballot().cutovers[..1])
+  expect load_progress(office_handlers).get("log") == progress_of(whole_ballot().cutovers[..1])
 
   with Stdout, Console = FakeStdout.new() {
-    whole_ballot()
-      .run_handlers(() => [BallotHandler.new("log", log_ballot)], record, load_progress())
+    whole_ballot().run_handlers(
+      () => [BallotHandler.new("log", log_ballot)],
+      record,
+      load_progress(office_handlers),
+    )
     expect Stdout.out.utf8_lossy().starts_with("Day 2, 2026-10-30")
   }
 }
@@ -321,13 +342,13 @@ test "however long before or after a stop it begins, a save gets 5 s, and one th
   stop_during(action, save, each(Stop.all))
   if save == forever {
     expect Clock.now() == noon + max(action, 1s) + 5s
-    expect load_progress().is_empty()
+    expect load_progress(office_handlers).is_empty()
     expect Log.lines.any(
       line => line.starts_with("couldn't save the progress of log for 2026-10-29")
     )
   } else {
     expect Clock.now() == noon + action + save
-    expect load_progress().get("log") == progress_of(whole_ballot().cutovers[..1])
+    expect load_progress(office_handlers).get("log") == progress_of(whole_ballot().cutovers[..1])
     expect Log.lines.is_empty()
   }
 }

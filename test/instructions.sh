@@ -44,6 +44,9 @@ expect_file() { printf '%b' "$2" | diff - "$1"; }
 
 example "fn main" > first.stet
 sed 's|^import rotation|import elections/rotation|' "$package/demo/main.stet" > demo.stet
+for module in handlers report saving; do
+  sed "s|^import rotation|import $name|" "$package/demo/$module.stet" > $module.stet
+done
 
 # Both warn of each closure that has the wrong year, and of no other.
 mistyped='closed: [Date { year: 2025, month: 11, day: 2 }, Date { year: 2023, month: 11, day: 2 }]'
@@ -70,8 +73,11 @@ import io
 import tasks
 import time { Date }
 import tzdata
+import ./saving { folder }
 
-const folder: Path = "office"
+fn load_progress() -> Map<Text, Progress> {
+  saving.load_progress(() => [BallotHandler.new("preview", write_preview)])
+}
 
 fn new_election() -> BallotRotation {
   calendar = Calendar {
@@ -89,13 +95,13 @@ fn write_preview(cutover: BallotCutover) { io.write_stdout("preview {cutover.dat
 fn notify_sites(cutover: BallotCutover) { io.write_stdout("sites {cutover.date.day}\n") }
 END
     example "fn record"
-    sed -n '/^data DamagedProgress/,$p' demo.stet
     cat
   } | run
 }
 
 # None of the saves for "sites" work, since a folder is in the way.
-mkdir -p office/progress/sites
+rm -rf rotation-demo
+mkdir -p rotation-demo/progress/sites
 run_with_examples << END
 pub fn limited() -> BallotHandler {
 $(example "tasks.within")
@@ -114,15 +120,15 @@ sort output > runs
 expect_file runs "preview 1\npreview 2\npreview 29\npreview 30\nsites 1\nsites 2\nsites 29\nsites 30\n"
 sed -n "s/^couldn't save the progress of \([^:]*\):.*/\1/p" log > unsaved
 expect_file unsaved "sites for 2024-10-29\nsites for 2024-10-30\nsites for 2024-11-01\nsites for 2024-11-02\n"
-grep -q 2024-11-02 office/progress/preview
+grep -q 2024-11-02 rotation-demo/progress/preview
 
 # README.md saves just as the demo does, so demo/main.tests covers both.
-save_progress() { sed -n '/^fn save_progress/,/^}/p'; }
-save_progress < demo.stet > saving
+save_progress() { sed -n 's/^pub //; /^fn save_progress/,/^}/p'; }
+save_progress < saving.stet > saving
 example "fn save_progress" | save_progress | diff saving -
 
 # A run that ends 6 s after a stop is saved, on the real clock.
-rm -r office/progress/*
+rm -r rotation-demo/progress/*
 run_with_examples << 'END'
 fn shielded(_cutover: BallotCutover) { _ = tasks.uncanceled(30s, () => tasks.sleep(7s)) }
 
