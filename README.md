@@ -50,6 +50,26 @@ fn main() {
 }
 ```
 
+It prints:
+
+```text
+Mayor: Brooks, Alvarez, Write-in
+Measure 1: Yes, No
+
+Mayor: Alvarez, Brooks, Write-in
+Council: Chen, Diaz, Evans
+Measure 1: Yes, No
+Mayor: Brooks, Alvarez, Write-in
+Council: Diaz, Evans, Chen
+Measure 1: Yes, No
+Mayor: Alvarez, Brooks, Write-in
+Council: Evans, Chen, Diaz
+Measure 1: Yes, No
+Mayor: Brooks, Alvarez, Write-in
+Council: Chen, Diaz, Evans
+Measure 1: Yes, No
+```
+
 That program saves nothing, so each start runs the handler from the first day again. The program in [demo/](demo/) is a fuller one, which carries on where it left off. Build it with `stet build demo/main.stet -o tmp/demo`, and run `tmp/demo`. If you ran it when it had one contest, remove the folder rotation-demo first, or it refuses that progress.
 
 | Call | What it does |
@@ -86,10 +106,61 @@ A `BallotProblem` is `:no_contests`, `:repeated_title(title)`, `:no_lines(title)
 - **Progress holds every line of every day.** With 100 contests of 21 lines, that's 1 to 5 MB for each handler after 45 days, and each save writes all of it.
 
 ## Saving progress
-Have `report` save `run.progress` after each run that succeeded, and pass each handler's latest in `saved`, by its name, as the demo's `load_progress` does. Use this `record` as your `report`. It needs `import io`, `import tasks`, `BallotRun`, and a `const folder: Path` in which you've made the folder progress.
+Copy [demo/saving.stet](demo/saving.stet), which saves and loads each handler's progress:
 
 ```stet
-fn record(run: BallotRun) {
+import io
+import elections/rotation { BallotHandler, BallotRun, Progress }
+import runs
+import tasks
+
+pub const folder: Path = "rotation-demo"
+
+pub fn make_progress_folder() { io.make_folders("{folder}/progress") }
+
+// Each handler has a file of its own, since their runs can end at the same time.
+pub fn save_progress(run: BallotRun) {
+  file: Path = "{folder}/progress/{run.handler}"
+
+  // A report has until 5 s after a stop, and the action may have used that up.
+  if tasks.deadline_left() < 5s {
+    tasks.uncanceled(5s, () => io.save(file, "{run.progress}"))
+  } else {
+    io.save(file, "{run.progress}")
+  }
+}
+
+// Takes the same function as `run_handlers`, so that no handler can be left out.
+pub fn load_progress(handlers: scope fn() -> List<BallotHandler>) -> Map<Text, Progress> {
+  // Handlers can only be made inside a call such as `run_handlers` or `runs.keeping`.
+  names = runs.keeping(() => handlers().map(handler => handler.name))
+
+  var saved = Map<Text, Progress>()
+  for name in names {
+    text = io.read("{folder}/progress/{name}") catch io.Error { reason: :missing, .. } { continue }
+    saved[name] = Progress.parse(text) else fail DamagedProgress { handler: name }
+  }
+
+  saved
+}
+
+pub data DamagedProgress { handler: Text }
+
+DamagedProgress is Shown {
+  fn text(self) -> Text {
+    "the saved progress of {@handler} can't be read: remove it to run from the first day"
+  }
+}
+```
+
+Then have your `report` save each run that succeeded, and pass what was saved to `run_handlers`:
+
+```stet
+fn handlers() -> List<BallotHandler> {
+  [BallotHandler.new("preview", write_preview), BallotHandler.new("sites", notify_sites).at(6, 0)]
+}
+
+pub fn record(run: BallotRun) {
   if run.outcome is not :succeeded {
     Log.line("{run.handler} for {run.cutover.date}: {run.outcome}")
     return
@@ -100,16 +171,9 @@ fn record(run: BallotRun) {
   }
 }
 
-// Each handler has a file of its own, since their runs can end at the same time.
-fn save_progress(run: BallotRun) {
-  file: Path = "{folder}/progress/{run.handler}"
-
-  // A report has until 5 s after a stop, and the action may have used that up.
-  if tasks.deadline_left() < 5s {
-    tasks.uncanceled(5s, () => io.save(file, "{run.progress}"))
-  } else {
-    io.save(file, "{run.progress}")
-  }
+pub fn run_office(election: BallotRotation) {
+  make_progress_folder()
+  election.run_handlers(handlers, record, load_progress(handlers))
 }
 ```
 
@@ -118,18 +182,7 @@ fn save_progress(run: BallotRun) {
 - **Stet may log "cleanup failed" after such a stop,** since the report's own time ran out. The save only failed if `record` logs that too.
 
 ## Running a handler at a time of day
-Put `.at(hour, minute)` after the handler. The time is from 00:00 to 23:59, by the clocks of the rotation's zone. Here the previews are made at midnight, and the polling sites are told at 06:00:
-
-```stet
-election.run_handlers(
-  () => [
-    BallotHandler.new("preview", write_preview),
-    BallotHandler.new("sites", notify_sites).at(6, 0),
-  ],
-  record,
-  load_progress(),
-)
-```
+Put `.at(hour, minute)` after the handler. The time is from 00:00 to 23:59, by the clocks of the rotation's zone. In the example above, the previews are made at midnight, and the polling sites are told at 06:00.
 
 - **The ballot in force still changes at midnight.** The handler gets the same cutover as any other, so until it runs, what it last published is the previous open day's.
 - **The time is the earliest that a run can start.** A handler that's started late, is still busy with an earlier day or is retrying runs as soon as it can, even at night. So if a job must never overlap a backup, have its action check for one and fail.
@@ -151,7 +204,7 @@ Before any handler runs, `run_handlers` fails with `RefusedBallotProgress { hand
 First check the schedule and the clock, since the mistake may be there. If they're right, cut that handler's progress back, save it, and start again. The handler then runs from that day on. A refusal names one handler, so the next start may name another.
 
 ```stet
-var saved = load_progress()
+var saved = load_progress(handlers)
 election.run_handlers(handlers, record, saved) catch RefusedBallotProgress(refusal) {
   // Someone has to say that the schedule and the clock are right, as with a flag.
   if is_approved {
