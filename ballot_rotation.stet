@@ -1,4 +1,8 @@
 // Rotates a whole ballot as one, by the rules for a single contest.
+//
+// The type's claims and its short methods mirror Rotation's. The two can't be one generic type,
+// since older programs name a Cutover's `order` and write `Rotation is Audited { … }`, and an
+// importer can't call the methods of the Schedule trait.
 
 part of rotation
 

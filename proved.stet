@@ -1,5 +1,5 @@
 // The rules as an election office would put them, in terms of the clock on the wall and the public
-// calls. This file is only here for its proofs.
+// calls. This module is only here for its proofs.
 
 must be proved
 

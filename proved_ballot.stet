@@ -1,4 +1,6 @@
-// The same rules for a whole ballot, and how it compares with each of its contests alone.
+// How a whole ballot compares with each of its contests alone, and proved.stet's rules for it.
+// Those are stated again because they're about other calls and fields, such as `ballot_at` in place
+// of `order_at`.
 
 part of proved
 

@@ -51,8 +51,7 @@ fn print_samples(election: BallotRotation) {
   Console.print("In force on Saturday: {summary(ballot)}")
   Console.print("Outside the council district: {summary(ballot.only(["Mayor", "Measure 1"]))}")
   for cutover in election.cutovers_after(saturday_noon) {
-    Console.print(
-      "From {election.zone.format("%a %H:%M %Z", cutover.at)}: {summary(cutover.ballot)}"
-    )
+    when = election.zone.format("%a %H:%M %Z", cutover.at)
+    Console.print("From {when}: {summary(cutover.ballot)}")
   }
 }
