@@ -18,34 +18,25 @@ These hold for one contest and for a whole ballot.
 13. An older program builds unchanged and gives the same answers, and the progress that it has saved still loads. That covers one that rotates one contest, one that gives its handlers no time, and any that uses the names in README.md as it shows them. README.md has the only two exceptions.
 
 ## Other rules
-- The first name goes to the bottom, and the rest move up: ABC, BCA, CAB.
-- A cutover is the midnight that starts an open day. That includes the first, whose order is the base order. A closed day has none, and no handler runs for it.
-- The base order is in force before the first open day. After that it's the latest open day's order, even on a closed day or after the last.
-- A base order is refused if it's empty or has a name twice. Names are compared exactly, so two candidates who share one need labels that differ.
-- A whole ballot is refused if it has no contests. So is a contest that has an earlier one's title, has no lines, or has a rotating name twice or also among its fixed lines. Those are checked in that order, a contest at a time, and the calendar last.
-- If a contest repeats several names, the problem gives the first line, from the top, that repeats a rotating name.
-- Fixed lines may repeat, and a name may be in several contests. Titles and lines are compared exactly, and may be empty texts.
-- Contests that are taken from a ballot by title come once each, in ballot order. The first unknown title is refused.
+**Ballots and calendars**
+- Names, titles and lines are compared exactly, and may be empty texts. So two candidates who share a name need labels that differ.
+- A rotating name can't also be among its contest's fixed lines. Fixed lines may repeat, and a name may be in several contests.
+- Each contest is checked for a repeated title, then for having no lines, and then for a repeated name. If it repeats several names, the problem gives the first line, from the top, that repeats a rotating name.
 - Two whole ballots are the same if they have the same titles in the same order, each with the same lines in the same order. Whether a line is fixed doesn't matter.
-- A calendar is refused if it has no open day, or has one outside the years 1 to 9998, where the time zone library's guarantees end.
-- An open day that the zone skips altogether, as Samoa skipped 2011-12-30, is refused. The office has to list it as closed.
-- If several open days are wrong, the problem is about the earliest. So a last day of 9999-12-31 is refused with the first open day in 9999, unless the zone skips an earlier one.
-- Closures may be repeated or out of order, and those outside the period are accepted. If the period ends before it starts, all of them are outside it.
-- A handler's time is an hour and a minute, from 00:00 to 23:59, by the clocks of the rotation's zone. No handler runs with any other. 00:00 is the same as no time.
-- A handler is due for a cutover at the first instant that the clocks reach its time on that day, or at the cutover if it has no time. If it starts later than that, or is still busy with an earlier day, it runs as soon as it can, whatever the time of day.
-- A time that the clocks skip runs as they jump, so 02:30 runs at 03:00. If they jump from 23:00 to midnight, as in Nuuk, 23:30 runs at that midnight.
-- A time that the clocks show twice runs once, from the first. It has then passed, so a start or a retry in the repeated hour doesn't wait for the second.
-- Retries never give up. The first comes after 1 s, and the delay doubles up to a minute, even past midnight. An action's panic counts as a failed run, unless it's in a shared value's `edit` method or an `atomic` block. That ends the program, and so does a panic in `report`.
-- A failed save isn't tried again until that handler's next success. If its last one failed, the demo exits with 1 once every handler has finished.
-- A run has no time limit, so an action that hangs is never retried or reported.
-- A handler that's failing or waiting holds up only its own later runs. They all share one thread, so one that's computing holds up the others until it waits, ends or calls `tasks.yield_now()`.
+- Closures may be repeated or out of order. If the period ends before it starts, all of them are outside it.
+
+**Handlers**
+- A handler's time of 00:00 is the same as no time. If it's given several times, the last one counts.
+- A skipped time may run on the next date. In Nuuk the clocks jump from 23:00 to midnight, so 23:30 runs at that midnight, for the day that has just ended.
+- A time that the clocks show twice has passed from the first, so a start or a retry in the repeated hour doesn't wait for the second.
 - If the clock jumps past the instant that a run is due, it starts within a minute. If it's set back before that instant, a retry waits for it again.
+- The first retry comes after 1 s, and the delay doubles up to a minute, even past midnight.
+- A panic in `report` ends the program. So does an action's panic in a shared value's `edit` method or an `atomic` block.
 - A run that's cut short by a cancel or a deadline doesn't count as done. It isn't reported either, though one that then panics may be reported as a panic.
-- Handlers' names have to differ, since their progress is saved by name.
+- The demo exits with 1, once every handler has finished, if any handler's last save failed.
+
+**Saved progress**
 - A repeated handler name is refused before any progress is. If several handlers' progress is wrong, the first in the list is named. Progress under a name that no handler has is ignored.
-- A whole ballot's refusal lists titles from the first cutover at which the schedule differs, even if the clock makes the day to run again from an earlier one. The contests that are new or changed come first, in ballot order, and then those that are gone, in their old order. The list is empty if the handler published no whole ballot for that date.
-- Progress that ends before the first open day is always accepted, even if it's ahead of the clock.
 - A day has begun from its first instant, even if the clocks then fall back. The latest saved day has to have begun, even if it's now closed.
 - Progress keeps a day that's closed after its run, so reopening it with the same number and order doesn't repeat that run. It also keeps an earlier election's days.
 - Progress doesn't record the zone or a cutover's instant, so a change of zone doesn't make the schedule differ.
-- Saved progress has to be loaded exactly as it was written. A text that's been edited, even by adding a line break, counts as damaged.
