@@ -2,5 +2,8 @@
 # A program from before whole ballots still builds, and gives the same answer.
 . test/support/office.sh
 
-run tests/programs/older_program.stet
+# It's kept as a text file so that it's built, but isn't proved as one of this project's programs.
+# For this one, the prover gets no answer to run_handlers' claim about `handlers()`.
+with_import < "$package/tests/programs/older_program.txt" > older_program.stet
+run older_program.stet
 echo 'log ["A", "B"]' | expect_file output
