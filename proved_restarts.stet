@@ -3,7 +3,7 @@
 part of proved
 
 // A private generic rule is proved for just the types that it's used with, so this uses each rule
-// below with both.
+// below with both. They're plain functions, since Stet doesn't list a private lemma's claims.
 pub fn restart_rules_hold_for_both_kinds(
   one: Rotation,
   whole: BallotRotation,
@@ -14,25 +14,17 @@ pub fn restart_rules_hold_for_both_kinds(
   start: Moment,
   now: Moment,
 ) {
-  // Keep these steps, though no claim here needs them.
-  proof {
-    accepted_progress_is_in_the_past(one, progress, now)
-    accepted_progress_is_in_the_past(whole, progress, now)
-    an_unchanged_restart_is_accepted(one, saved, start, count, progress, now)
-    an_unchanged_restart_is_accepted(whole, saved, start, count, progress, now)
-  }
-
+  accepted_progress_is_in_the_past(one, progress, now)
+  accepted_progress_is_in_the_past(whole, progress, now)
+  an_unchanged_restart_is_accepted(one, saved, start, count, progress, now)
+  an_unchanged_restart_is_accepted(whole, saved, start, count, progress, now)
   cutting_back_clears_a_refusal(one, edit progress, refusal, now)
   cutting_back_clears_a_refusal(whole, edit progress, refusal, now)
 }
 
 // Progress that's accepted skips no midnight that's still to come, and what's left to run comes
 // after all of it, so an old ballot never replaces a newer one.
-proof fn accepted_progress_is_in_the_past<S: Schedule>(
-  rotation: S,
-  progress: Progress,
-  now: Moment,
-) {
+fn accepted_progress_is_in_the_past<S: Schedule>(rotation: S, progress: Progress, now: Moment) {
   claim if rotation.accepts(progress, now) {
     every cutover in rotation.cutovers() {
       if progress.has(cutover) { cutover.at() <= now }
@@ -50,7 +42,7 @@ proof fn accepted_progress_is_in_the_past<S: Schedule>(
 
 // With the same schedule, and a clock that hasn't gone back, a restart accepts the progress that
 // was reported after any number of cutovers.
-proof fn an_unchanged_restart_is_accepted<S: Schedule>(
+fn an_unchanged_restart_is_accepted<S: Schedule>(
   rotation: S,
   saved: Progress?,
   start: Moment,
